@@ -1,0 +1,24 @@
+# Notes
+
+## Open questions about the spec
+- **Is the offset applied before or after the scale?** The spec doesn't say. The program computes
+  `counts × scale + offset`, so the offset is a concentration. A table that was written for
+  `(counts − offset) × scale` would give wrong numbers, and nothing could detect that.
+- **When does a calibration's date begin?** At midnight UTC. A row may give a time and a zone instead.
+- **What if two rows give the same probe, channel and date?** Neither is the latest, so the table is
+  refused.
+- **How is a restart recognized?** By a boot count in each packet, which the probe has to keep through
+  a power cut. If a probe loses its count, or is replaced by one with the same id and a lower count,
+  its packets are rejected for the rest of that capture.
+- **Does "last accepted" carry over from one run to the next?** No. Each capture is judged alone.
+
+## Rules that must always hold
+1. A damaged packet never gives me a reading.
+2. Damage never costs me a good packet, wherever in the capture it is.
+3. Unless its probe has restarted, a packet is accepted exactly when it's ahead of that probe's last
+   accepted one by less than half the counter's range. Otherwise I'm told why it was rejected.
+4. A restarted probe is heard at once, and nothing from before its restart is accepted afterward.
+5. A rejected packet, or another probe's, never changes which of a probe's packets are accepted.
+6. Every reading uses the latest calibration for its own probe and channel that was in effect when
+   it was measured.
+7. A reading with no such calibration is flagged, and never shows a concentration.
