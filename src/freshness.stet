@@ -1,0 +1,81 @@
+// Decides which packets are fresh, from the last one that was accepted from each probe.
+
+must not panic
+
+const half_range = 1 << 31
+
+// Where a packet comes in its probe's life.
+pub data Position { boot: u32, sequence: u32 }
+
+// A packet that's exactly half the range away is ambiguous, since it's as far behind as ahead.
+pub type Staleness = repeat | straggler | ambiguous | before_restart
+
+pub type Verdict = first | fresh | restarted | stale(Staleness, last: Position)
+
+// How many times a counter that rolls over has to go up to get from one number to another.
+spec fn steps(from: Int, to: Int) -> Int {
+  if to >= from { to - from } else { to + (1 << 32) - from }
+}
+
+// The rule for accepting a packet. Boot counts don't roll over.
+spec fn follows(last: Position, next: Position) -> Bool {
+  next.boot > last.boot
+    or (next.boot == last.boot and 0 < steps(last.sequence, next.sequence) < (1 << 32) / 2)
+}
+
+fn judge(last: Position, next: Position) -> Verdict {
+  claim (result is not :stale(_, _)) == follows(last, next)
+  claim (result is :restarted) == (next.boot > last.boot)
+  claim (result is :stale(:repeat, _)) == (next == last)
+
+  if next.boot > last.boot { return :restarted }
+  if next.boot < last.boot { return :stale(:before_restart, last) }
+
+  ahead = next.sequence -% last.sequence
+  if ahead == 0 { return :stale(:repeat, last) }
+  if ahead == half_range { return :stale(:ambiguous, last) }
+  if ahead < half_range { :fresh } else { :stale(:straggler, last) }
+}
+
+// Whichever rollovers fall between them, a packet that was sent later is accepted, and one that
+// wasn't is rejected. Each packet has a true count, of which its sequence number is the low bits.
+pub proof fn rollover_hides_nothing(
+  last: Position,
+  last_count: Int,
+  next: Position,
+  next_count: Int,
+) {
+  require last.boot == next.boot, last_count >= 0, next_count >= 0
+  require last.sequence == last_count % (1 << 32), next.sequence == next_count % (1 << 32)
+  require -(1 << 31) <= next_count - last_count < 1 << 31
+  claim (judge(last, next) is :fresh) == (next_count > last_count)
+}
+
+// Two packets can't take turns being accepted, and one can't be accepted twice running.
+pub proof fn never_both_fresh(a: Position, b: Position) {
+  claim judge(a, b) is :stale(_, _) or judge(b, a) is :stale(_, _)
+}
+
+pub type Tracker { last_accepted: Map<u32, Position> = Map() }
+  // A probe never goes back to an earlier boot.
+  claim every method {
+    every probe, last in old @last_accepted {
+      @last_accepted.get(probe) is some(now) and now.boot >= last.boot
+    }
+  }
+
+pub fn Tracker.new() -> Tracker { Tracker {} }
+
+// Judges a packet, and remembers it if it's accepted.
+pub fn Tracker.admit(edit self, probe: u32, position: Position) -> Verdict {
+  spec before = (old @last_accepted).get(probe)
+  claim (result is not :stale(_, _)) == (before is not some(last) or follows(last, position))
+  claim @last_accepted.get(probe) == if result is :stale(_, _) { before } else { some(position) }
+  claim every other: u32 {
+    other == probe or @last_accepted.get(other) == (old @last_accepted).get(other)
+  }
+
+  verdict = if @last_accepted.get(probe) is some(last) { judge(last, position) } else { :first }
+  if verdict is not :stale(_, _) { @last_accepted[probe] = position }
+  verdict
+}
