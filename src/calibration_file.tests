@@ -1,0 +1,59 @@
+const header = "probe,channel,effective,offset,scale\n"
+
+// What 100 counts on probe 7's channel 2 come to at this time.
+fn concentration_at(text: Str, when: Str) -> Text? {
+  calibrations = parse(text)
+  moment = time.parse(when) else panic("that's a time")
+  chosen = try calibrations.in_effect(Sensor { probe: 7, channel: 2 }, moment)
+  chosen.concentration(100).text()
+}
+
+fn problem_in(text: Str) -> Problem? {
+  _ = parse(text) catch Problem(problem) { return problem }
+  none
+}
+
+test "a date begins at midnight UTC, and a time in its own zone" {
+  text = "{header}7,2,2026-03-01T14:30:00+01:00,0,2\n7,2,2026-03-01,-1,0.5\n"
+  expect concentration_at(text, "2026-02-28T23:59:59Z") is none
+  expect concentration_at(text, "2026-03-01T00:00:00Z") == "49"
+  expect concentration_at(text, "2026-03-01T13:29:59Z") == "49"
+  expect concentration_at(text, "2026-03-01T13:30:00Z") == "200"
+}
+
+test "a table from a spreadsheet" {
+  text = "\u{feff}Scale, Offset,Note,Effective,Channel,Probe\r\n"
+    + "5E-01, 3 ,\"methane, %\",2026-03-01,2,007\r\n,,,,,\r\n\r\n"
+  expect concentration_at(text, "2026-03-02T00:00:00Z") == "53"
+}
+
+test "a table may have no rows, but it needs every column" {
+  expect concentration_at(header, "2026-03-02T00:00:00Z") is none
+  expect parse("") fails Problem.missing_column(:probe)
+  expect parse("probe,channel,effective,offset\n") fails Problem.missing_column(:scale)
+}
+
+test "a bad cell is refused with its line and column" {
+  for (row, column) in [
+    ("-1,2,2026-03-01,0,1", Column.probe),
+    ("4294967296,2,2026-03-01,0,1", :probe),
+    ("7,8,2026-03-01,0,1", :channel),
+    ("7,2,2026-02-30,0,1", :effective),
+    ("7,2,01/03/2026,0,1", :effective),
+    ("7,2,2026-03-01T12:00:00,0,1", :effective),
+    ("7,2,2026-03-01,,1", :offset),
+    ("7,2,2026-03-01,0,NaN", :scale),
+  ] {
+    expect problem_in("{header}1,1,2026-01-01,0,1\n{row}\n") == Problem.bad_cell(3, column)
+  }
+}
+
+test "a decimal comma isn't read as two cells" {
+  expect parse("{header}7,2,2026-03-01,0,1,5\n") fails csv.ParseError { line: 2, .. }
+}
+
+test "two rows for one moment are refused, however it's written" {
+  expect parse(
+    "{header}7,2,2026-03-01,0,1\n7,2,2026-03-01T01:00:00+01:00,0,2\n"
+  ) fails Problem.duplicate(3)
+}
