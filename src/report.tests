@@ -1,0 +1,85 @@
+import ./calibration_file
+import ./fake_probe { Sample }
+
+data Output { rows: List<Text>, notices: List<Text>, tally: Tally }
+
+const table_text = """
+  probe,channel,effective,offset,scale
+  7,0,2026-01-01,-1,0.01
+  7,0,2026-03-02,0,0.02
+  7,7,2026-03-02,0.5,2
+  """
+
+fn output_of(bytes: [u8]) -> Output {
+  var text = "", notices = List<Text>()
+  tally = decode(
+    bytes,
+    calibration_file.parse(table_text),
+    written => text.add(written.utf8() else panic("the output is text")),
+    notice => notices.push(notice),
+  )
+
+  expect text.starts_with(header)
+  Output { rows: text.trim_prefix(header).lines().map(line => Text(line)), notices, tally }
+}
+
+fn capture_of(samples: [Sample]) -> List<u8> { samples.flat_map(sample => sample.bytes()) }
+
+test "each channel is calibrated as of its own packet's time" {
+  counts: [u16?; 8] = [1000, none, none, none, none, none, none, 0]
+  output = output_of(capture_of([
+    Sample { sequence: 1, counts, seconds: 1_772_409_600 },
+    Sample { sequence: 2, counts, seconds: 1_772_409_599 },  // The probe's clock was set back.
+    Sample { probe: 8, seconds: 0xffff_ffff },
+  ]))
+
+  expect output.rows == [
+    "2026-03-02T00:00:00Z,7,0,20,calibrated,1000,2026-03-02T00:00:00Z,1,1",
+    "2026-03-02T00:00:00Z,7,7,0.5,calibrated,0,2026-03-02T00:00:00Z,1,1",
+    "2026-03-01T23:59:59Z,7,0,9,calibrated,1000,2026-01-01T00:00:00Z,1,2",
+    "2026-03-01T23:59:59Z,7,7,,uncalibrated,0,,1,2",
+    "2106-02-07T06:28:15Z,8,0,,uncalibrated,1000,,1,0",
+  ]
+  expect output.notices == []
+  expect output.tally == Tally { accepted: 3, readings: 5, uncalibrated: 2 }
+}
+
+test "each stale packet gets a reason and no row" {
+  output = output_of(capture_of([
+    Sample { sequence: 0xffff_ffff },
+    Sample { sequence: 0 },
+    Sample { sequence: 0 },
+    Sample { sequence: 0xffff_ffff },
+    Sample { sequence: 0x8000_0000 },
+    Sample { boot: 2, sequence: 0 },
+    Sample { sequence: 1 },
+  ]))
+
+  expect output.rows.map(row => Text(row.cut_text("00Z,1,").1 else "another boot"))
+    == ["4294967295", "0", "another boot"]
+  expect output.notices == [
+    "byte 80: probe 7, boot 1, sequence 0: rejected: repeat of the last accepted sequence number",
+    "byte 120: probe 7, boot 1, sequence 4294967295: rejected: straggler, behind sequence 0",
+    "byte 160: probe 7, boot 1, sequence 2147483648: rejected: "
+      + "ambiguous, exactly half the counter's range from sequence 0",
+    "byte 200: probe 7, boot 2, sequence 0: accepted: the probe has restarted",
+    "byte 240: probe 7, boot 1, sequence 1: rejected: straggler from before the restart to boot 2",
+  ]
+  expect output.tally == Tally { accepted: 3, rejected: 4, readings: 3 }
+}
+
+test "a packet with no channels is accepted, and gives no row" {
+  output = output_of(capture_of([Sample { counts: [none; 8] }, Sample {}]))
+  expect output.rows == [] and output.tally == Tally { accepted: 1, rejected: 1 }
+}
+
+// Damage to a boot count or a sequence number must not make the packets after it look stale.
+test "a capture with a damaged packet reads as it would without that packet" {
+  samples = List.filled_by(3, i => Sample { sequence: u32(i) })
+  var bytes = capture_of(samples)
+  bytes[packet.size + each(0..packet.size)] ^= 0x40
+  output = output_of(bytes)
+  expect output.rows == output_of(capture_of([samples[0], samples[2]])).rows
+  expect output.notices == ["byte 40: damaged: skipped 40 bytes with no intact packet"]
+  expect output.tally == Tally { accepted: 2, damaged_bytes: 40, readings: 2 }
+}
