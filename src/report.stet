@@ -19,9 +19,9 @@ pub data Tally {
 pub fn Tally.is_clean(self) -> Bool { @rejected == 0 and @damaged_bytes == 0 }
 
 pub fn Tally.summary(self) -> Text {
-  "{@accepted.with_noun("packet", "packets")} accepted, {@rejected} rejected, "
+  "{@accepted.with_noun("packet", "packets")} accepted, {@rejected.with_commas()} rejected, "
     + "{@damaged_bytes.with_noun("damaged byte", "damaged bytes")} skipped; "
-    + "{@readings.with_noun("reading", "readings")}, {@uncalibrated} uncalibrated"
+    + "{@readings.with_noun("reading", "readings")}, {@uncalibrated.with_commas()} uncalibrated"
 }
 
 // Passes the lines of a CSV file to `write`, and a sentence to `notify` for each stretch of damage,
