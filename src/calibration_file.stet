@@ -27,14 +27,27 @@ Problem is Shown {
   }
 }
 
+data Entry { line: Size, sensor: Sensor, calibration: Calibration }
+
 pub fn parse(text: Str) -> Table {
+  // Adding the oldest first keeps a long history from being shifted along for each row.
+  var entries = read_entries(text), calibrations = Table.new()
+  entries.sort_by(entry => entry.calibration.effective)
+  for entry in entries {
+    if not calibrations.add(entry.sensor, entry.calibration) { fail Problem.duplicate(entry.line) }
+  }
+
+  calibrations
+}
+
+fn read_entries(text: Str) -> List<Entry> {
   var rows = csv.named_reader(text, ',')
   rows.rename_columns(name => name.trim().lower_ascii())
   for column in Column.all {
     if not rows.names.has(column.name) { fail Problem.missing_column(column) }
   }
 
-  var calibrations = Table.new()
+  var entries = List<Entry>()
   while rows.next() {
     // This is how a spreadsheet saves an empty row.
     if rows.row.all(each => each.is_blank()) { continue }
@@ -50,10 +63,10 @@ pub fn parse(text: Str) -> Table {
       scale: cell(rows, :scale, Amount.parse),
     }
 
-    if not calibrations.add(sensor, row) { fail Problem.duplicate(rows.line) }
+    entries.push(Entry { line: rows.line, sensor, calibration: row })
   }
 
-  calibrations
+  entries
 }
 
 fn cell<T: Owned>(rows: csv.Reader, column: Column, convert: fn(Str) -> T?) -> T {
