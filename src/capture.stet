@@ -1,7 +1,5 @@
 // Finds the packets in a capture, which is the bytes that a receiver heard, with nothing added.
 
-must not panic
-
 import ./packet { Packet }
 
 // The bytes from start up to, but not including, end.
@@ -22,6 +20,7 @@ pub fn packet_offsets(capture: [u8]) -> List<Size> {
   claim every offset: Size { result.has(offset) == has_packet_at(capture, offset) }
   claim every i in 1..result.size { result[i - 1] < result[i] }
   claim terminates
+  claim never panics
 
   var offsets = List<Size>()
   for offset in 0..=capture.size - packet.size {
