@@ -9,7 +9,7 @@ const max_exponent = 999
 // Its value is units / 10^places.
 pub type Amount { units: big.Integer, places: Size }
 
-Amount is Equal
+Amount is Equal  // This compares digits, so 1.0 differs from 1.
 
 // Reads a number such as 12, -0.25, .5 or 1.5e-3.
 pub fn Amount.parse(text: Str) -> Amount? {

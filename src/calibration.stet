@@ -38,7 +38,11 @@ fn History.add(edit self, take calibration: Calibration) -> Bool {
 
 pub type Table { histories: Map<Sensor, History> = Map() }
 
-pub fn Table.new() -> Table { Table {} }
+pub fn Table.new() -> Table {
+  claim every sensor: Sensor { result.calibrations(sensor).size == 0 }
+
+  Table {}
+}
 
 // All that has been added for a sensor.
 pub spec fn Table.calibrations(self, sensor: Sensor) -> [Calibration] {

@@ -64,7 +64,11 @@ pub type Tracker { last_accepted: Map<u32, Position> = Map() }
     }
   }
 
-pub fn Tracker.new() -> Tracker { Tracker {} }
+pub fn Tracker.new() -> Tracker {
+  claim result.last_accepted.is_empty()
+
+  Tracker {}
+}
 
 // Judges a packet, and remembers it if it's accepted.
 pub fn Tracker.admit(edit self, probe: u32, position: Position) -> Verdict {
