@@ -22,3 +22,14 @@
 6. Every reading uses the latest calibration for its own probe and channel that was in effect when
    it was measured.
 7. A reading with no such calibration is flagged, and never shows a concentration.
+
+## Other rules
+- A packet's time plays no part in whether it's fresh, so a probe's clock may be set back.
+- A packet that measured no channels is judged like any other, and gives no rows.
+- A negative concentration is printed as it is.
+- Damaged packets that are next to each other are reported as one stretch of bytes.
+- Uncalibrated readings and restarts don't change the exit code. An empty capture is clean.
+- One bad row refuses the whole table, before any reading is printed. A table may have no rows.
+- The table's headings may be in any case. Spaces around cells, and empty rows, are ignored.
+- An offset or a scale has a decimal point and not a comma, at most 5,000 digits, and an exponent
+  from -999 to 999.
