@@ -70,10 +70,5 @@ pub proof fn changed_byte_is_noticed(bytes: [u8], at: Int, byte: u8) {
   require is_intact(bytes), 0 <= at < bytes.size, byte != bytes[at]
   claim not is_intact(bytes.with_item_at(at, byte))
 
-  if at < 35 {
-    crc.crc32_shows_change(0, bytes[..35], at, byte)
-    prove bytes.with_item_at(at, byte)[..35] == bytes[..35].with_item_at(at, byte)
-  } else {
-    prove bytes.with_item_at(at, byte)[..35] == bytes[..35]
-  }
+  if at < 35 { crc.crc32_shows_change(0, bytes[..35], at, byte) }
 }
