@@ -1,9 +1,10 @@
 #!/usr/bin/env python3
-"""Simulates probes on a bad radio link, and checks every row that $PROGRAM prints.
+"""Simulates probes on a bad radio link, and checks every line that $PROGRAM prints.
 
-The model never parses the capture or compares sequence numbers. It knows which packets it damaged,
-and the order in which they were really sent. An argument sets how many packets are sent.
+The model never parses the capture or the table. It knows which packets it damaged, and it counts
+each probe's packets with a number that never rolls over. An argument sets how many are sent.
 """
+import collections
 import datetime
 import decimal
 import os
@@ -17,11 +18,19 @@ sys.path.insert(0, os.path.join(os.path.dirname(os.path.abspath(__file__)), ".."
 from make_capture import packet
 
 PACKETS = int(sys.argv[1]) if len(sys.argv) > 1 else 100_000
-PROBES = range(50)
+STEADY = range(50)
+JUMPY = [2**16, 2**24 + 1, 2**31, 2**32 - 1]  # These skip about half the range now and then.
+PROBES = [*STEADY, *JUMPY]
+RANGE = 2**32
+HALF = RANGE // 2
 START = 1767225600  # 2026-01-01T00:00:00Z
 DAY = 86400
+INTERVAL = 1200
 rng = random.Random(1)
 decimal.getcontext().prec = 100
+seen = collections.Counter()  # How often each kind of case came up.
+
+Sent = collections.namedtuple("Sent", "order probe boot number seconds counts")
 
 
 def stamp(seconds):
@@ -29,18 +38,33 @@ def stamp(seconds):
     return moment.strftime("%Y-%m-%dT%H:%M:%SZ")
 
 
+def effective_time(day):
+    """Returns midnight, or a time within a second of one at which the probes measure."""
+    time_of_day = rng.randrange(INTERVAL, DAY, INTERVAL) + rng.choice([-1, 0, 1])
+    return START + day * DAY + rng.choice([0, time_of_day])
+
+
+def effective_cell(seconds):
+    if seconds % DAY == 0 and rng.random() < 0.8:
+        return stamp(seconds)[:10]
+    if rng.random() < 0.2:
+        return stamp(seconds)
+    zone = datetime.timezone(datetime.timedelta(minutes=rng.choice([-720, -210, 0, 60, 345, 840])))
+    return datetime.datetime.fromtimestamp(seconds, zone).isoformat()
+
+
 def write_table():
     """Writes the rows in no order. Some sensors have none, and others have none at first."""
     table = {
         (probe, channel): [
-            (START + day * DAY, f"{rng.uniform(-5, 5):.3f}", f"{rng.uniform(0, 0.002):.14E}")
+            (effective_time(day), f"{rng.uniform(-5, 5):.3f}", f"{rng.uniform(0, 0.002):.14E}")
             for day in rng.sample(range(-10, 30), rng.randrange(6))
         ]
         for probe in PROBES
         for channel in range(8)
     }
     lines = [
-        f"{probe},{channel},{stamp(effective)[:10]},{offset},{scale}\n"
+        f"{probe},{channel},{effective_cell(effective)},{offset},{scale}\n"
         for (probe, channel), rows in table.items()
         for effective, offset, scale in rows
     ]
@@ -51,19 +75,23 @@ def write_table():
 
 
 def arrivals():
-    """Yields (order sent, packet fields), with repeats and stragglers among them."""
+    """Yields the packets that arrive, with repeats and stragglers among them."""
     boots = {probe: 0 for probe in PROBES}
-    sequences = {probe: 2**32 - rng.randrange(1, 300) for probe in PROBES}
+    numbers = {probe: RANGE - rng.randrange(1, 300) for probe in PROBES}
+    clock_lags = {probe: 0 for probe in PROBES}
     sent = []
     for order in range(PACKETS):
         probe = rng.choice(PROBES)
-        sequences[probe] = (sequences[probe] + 1) % 2**32
+        is_jump = probe in JUMPY and rng.random() < 0.1
+        numbers[probe] += HALF + rng.randrange(-3, 3) if is_jump else 1
         if rng.random() < 0.001:
             boots[probe] += 1
-            sequences[probe] = 0
+            numbers[probe] = 0
+        if rng.random() < 0.01:
+            clock_lags[probe] = rng.choice([0, 0, 0, 1, 3 * INTERVAL, 5 * DAY, START])
         counts = {channel: rng.randrange(65536) for channel in range(8) if rng.random() < 0.5}
-        seconds = START + order // 50 * 1200
-        sent.append((order, (probe, boots[probe], sequences[probe], seconds, counts)))
+        seconds = START + order // 50 * INTERVAL - clock_lags[probe]
+        sent.append(Sent(order, probe, boots[probe], numbers[probe], seconds, counts))
         if rng.random() < 0.95:
             yield sent[-1]
         if rng.random() < 0.1:
@@ -82,47 +110,118 @@ def damage(intact):
     ])
 
 
-def expected_rows(table, probe, boot, sequence, seconds, counts):
-    for channel, count in counts.items():
+def verdict(last, sent):
+    """Returns the kind of verdict, and the words of its notice if it has one."""
+    if last is None:
+        return "first", None
+    if sent.boot > last.boot:
+        return "restart", "accepted: the probe has restarted"
+    if sent.boot < last.boot:
+        return "old boot", f"rejected: straggler from before the restart to boot {last.boot}"
+
+    # The counter can't show whole turns, so the shorter way round is the one that counts.
+    ahead, behind = (sent.number - last.number) % RANGE, (last.number - sent.number) % RANGE
+    if abs(ahead - HALF) <= 1:
+        seen[f"half the range {ahead - HALF:+}"] += 1
+    if ahead == 0:
+        return "repeat", "rejected: repeat of the last accepted sequence number"
+    if ahead < behind:
+        return "fresh", None
+    sequence = last.number % RANGE
+    if behind < ahead:
+        return "straggler", f"rejected: straggler, behind sequence {sequence}"
+    reason = f"ambiguous, exactly half the counter's range from sequence {sequence}"
+    return "ambiguous", f"rejected: {reason}"
+
+
+def expected_rows(table, sent):
+    for channel, count in sent.counts.items():
         middle = f",uncalibrated,{count},"
-        if in_effect := [row for row in table[probe, channel] if row[0] <= seconds]:
+        history = table[sent.probe, channel]
+        seen["measured a second too early"] += any(row[0] == sent.seconds + 1 for row in history)
+        if in_effect := [row for row in history if row[0] <= sent.seconds]:
             effective, offset, scale = max(in_effect)
+            seen["measured at the very second"] += effective == sent.seconds
             value = (count * decimal.Decimal(scale) + decimal.Decimal(offset)).normalize()
             middle = f"{value:f},calibrated,{count},{stamp(effective)}"
-        yield f"{stamp(seconds)},{probe},{channel},{middle},{boot},{sequence}"
+        position = f"{sent.boot},{sent.number % RANGE}"
+        yield f"{stamp(sent.seconds)},{sent.probe},{channel},{middle},{position}"
 
 
-def main():
-    table = write_table()
-    newest, rows, accepted, rejected, damaged_bytes = {}, [], 0, 0, 0
-    with open("capture.bin", "wb") as capture:
-        for order, fields in arrivals():
-            if rng.random() < 0.05:
-                damaged_bytes += capture.write(damage(packet(*fields)))
-                continue
-            capture.write(packet(*fields))
-            if order > newest.get(fields[0], -1):
-                newest[fields[0]] = order
-                accepted += 1
-                rows.extend(expected_rows(table, *fields))
-            else:
-                rejected += 1
+def damage_notices(start, end):
+    if start < end:
+        yield f"byte {start}: damaged: skipped {end - start:,} bytes with no intact packet"
 
-    started = time.monotonic()
-    command = [os.environ["PROGRAM"], "capture.bin", "-c", "table.csv"]
-    result = subprocess.run(command, capture_output=True, text=True)
-    summary = result.stderr.splitlines()[-1]
-    print(f"{time.monotonic() - started:.1f} s: {summary}")
 
-    for actual, expected in zip(result.stdout.splitlines()[1:], rows, strict=True):
-        assert actual == expected, f"expected {expected}, but got {actual}"
+def write_capture(capture, table):
+    """Returns the lines that are expected on standard output and on standard error."""
+    last_accepted, rows, notices = {}, [], []
+    accepted, rejected, damaged_bytes, last_packet_end = 0, 0, 0, 0
+    for sent in arrivals():
+        sequence = sent.number % RANGE
+        intact = packet(sent.probe, sent.boot, sequence, sent.seconds, sent.counts)
+        if rng.random() < 0.05:
+            damaged_bytes += capture.write(damage(intact))
+            continue
+        offset = capture.tell()
+        notices.extend(damage_notices(last_packet_end, offset))
+        last_packet_end = offset + capture.write(intact)
+
+        last = last_accepted.get(sent.probe)
+        kind, words = verdict(last, sent)
+        seen[kind] += 1
+        if words:
+            heading = f"byte {offset}: probe {sent.probe}, boot {sent.boot}, sequence {sequence}"
+            notices.append(f"{heading}: {words}")
+
+        # Without jumps, the verdict follows from the order in which packets were really sent.
+        is_accepted = kind in ["first", "restart", "fresh"]
+        assert sent.probe in JUMPY or is_accepted == (last is None or sent.order > last.order)
+        if is_accepted:
+            seen["clock set back"] += last is not None and sent.seconds < last.seconds
+            seen["rollover"] += kind == "fresh" and sequence < last.number % RANGE
+            last_accepted[sent.probe] = sent
+            accepted += 1
+            rows.extend(expected_rows(table, sent))
+        else:
+            rejected += 1
+
+    notices.extend(damage_notices(last_packet_end, capture.tell()))
     uncalibrated = sum(",uncalibrated," in row for row in rows)
-    assert summary == (
+    summary = (
         f"{accepted:,} packets accepted, {rejected:,} rejected, "
         f"{damaged_bytes:,} damaged bytes skipped; "
         f"{len(rows):,} readings, {uncalibrated:,} uncalibrated"
     )
-    assert result.stderr.count(": rejected: ") == rejected
+    header = "time,probe,channel,concentration,status,counts,calibration,boot,sequence"
+    return [header] + rows, notices + [summary]
+
+
+def expect_lines(text, lines):
+    for actual, expected in zip(text.splitlines(), lines, strict=True):
+        assert actual == expected, f"expected {expected}, but got {actual}"
+
+
+def main():
+    table = write_table()
+    with open("capture.bin", "wb") as capture:
+        rows, notices = write_capture(capture, table)
+
+    # A change to the simulation mustn't quietly lose a kind of case.
+    for case in [
+        "first", "fresh", "restart", "old boot", "repeat", "straggler", "ambiguous", "rollover",
+        "half the range -1", "half the range +0", "half the range +1", "clock set back",
+        "measured at the very second", "measured a second too early",
+    ]:
+        assert seen[case] >= 10, f"the season has only {seen[case]} of: {case}"
+
+    started = time.monotonic()
+    command = [os.environ["PROGRAM"], "capture.bin", "-c", "table.csv"]
+    result = subprocess.run(command, capture_output=True, text=True)
+    print(f"{time.monotonic() - started:.1f} s: {result.stderr.splitlines()[-1]}")
+
+    expect_lines(result.stdout, rows)
+    expect_lines(result.stderr, notices)
     assert result.returncode == 1
 
 
