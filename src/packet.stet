@@ -44,8 +44,27 @@ pub spec fn is_intact(bytes: [u8]) -> Bool {
     and bytes.load_be32(35) == crc.crc32_of(0, bytes[..35])
 }
 
+// Whether a packet's fields are the ones in these bytes, by the layout above.
+pub spec fn Packet.is_read_from(self, bytes: [u8]) -> Bool {
+  bytes.size == 40
+    and @probe == big_endian(bytes[2..6])
+    and @boot == big_endian(bytes[6..10])
+    and @sequence == big_endian(bytes[10..14])
+    and @measured_at.micros() == big_endian(bytes[14..18]) * 1_000_000
+    and every channel in 0..8 {
+      is_measured = Int(bytes[18]) / (1 << channel) % 2 == 1
+      slot = bytes[19 + 2 * channel..21 + 2 * channel]
+      if @counts[channel] is some(counts) {
+        is_measured and counts == big_endian(slot)
+      } else {
+        not is_measured
+      }
+    }
+}
+
 pub fn decode(bytes: [u8]) -> Packet? {
   claim (result is not none) == is_intact(bytes)
+  claim if result is some(found) { found.is_read_from(bytes) }
 
   if bytes.size != size { return none }
   if bytes.load_be16(0) != start_mark or bytes[size - 1] != end_mark { return none }
