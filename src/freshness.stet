@@ -23,7 +23,18 @@ spec fn follows(last: Position, next: Position) -> Bool {
     or (next.boot == last.boot and 0 < steps(last.sequence, next.sequence) < (1 << 32) / 2)
 }
 
+// The table in README.md, given the last packet that was accepted from the same probe.
+pub spec fn verdict_for(last_accepted: Position?, next: Position) -> Verdict {
+  last = last_accepted else return :first
+  if next.boot > last.boot { return :restarted }
+  if next.boot < last.boot { return :stale(:before_restart, last) }
+  if 0 < steps(last.sequence, next.sequence) < 1 << 31 { return :fresh }
+  if 0 < steps(next.sequence, last.sequence) < 1 << 31 { return :stale(:straggler, last) }
+  if next.sequence == last.sequence { :stale(:repeat, last) } else { :stale(:ambiguous, last) }
+}
+
 fn judge(last: Position, next: Position) -> Verdict {
+  claim result == verdict_for(last, next)
   claim (result is not :stale(_, _)) == follows(last, next)
   claim (result is :restarted) == (next.boot > last.boot)
   claim (result is :stale(:repeat, _)) == (next == last)
@@ -38,7 +49,8 @@ fn judge(last: Position, next: Position) -> Verdict {
 }
 
 // Whichever rollovers fall between them, a packet that was sent later is accepted, and one that
-// wasn't is rejected. Each packet has a true count, of which its sequence number is the low bits.
+// wasn't is rejected for the true reason. Each packet has a true count, of which its sequence
+// number is the low bits.
 pub proof fn rollover_hides_nothing(
   last: Position,
   last_count: Int,
@@ -49,6 +61,8 @@ pub proof fn rollover_hides_nothing(
   require last.sequence == last_count % (1 << 32), next.sequence == next_count % (1 << 32)
   require -(1 << 31) <= next_count - last_count < 1 << 31
   claim (judge(last, next) is :fresh) == (next_count > last_count)
+  claim (judge(last, next) is :stale(:repeat, _)) == (next_count == last_count)
+  claim (judge(last, next) is :stale(:straggler, _)) == (0 < last_count - next_count < 1 << 31)
 }
 
 // Two packets can't take turns being accepted, and one can't be accepted twice running.
@@ -73,6 +87,7 @@ pub fn Tracker.new() -> Tracker {
 // Judges a packet, and remembers it if it's accepted.
 pub fn Tracker.admit(edit self, probe: u32, position: Position) -> Verdict {
   spec before = (old @last_accepted).get(probe)
+  claim result == verdict_for(before, position)
   claim (result is not :stale(_, _)) == (before is not some(last) or follows(last, position))
   claim @last_accepted.get(probe) == if result is :stale(_, _) { before } else { some(position) }
   claim every other: u32 {
