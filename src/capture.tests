@@ -1,17 +1,11 @@
 import ./fake_probe { Sample }
 
-fn pieces(capture: [u8]) -> List<Piece> {
-  var found = List<Piece>()
-  each_piece(capture, piece => found.push(piece))
-  found
-}
-
-test "an empty capture has nothing in it" { expect pieces([]) == [] }
+test "an empty capture has nothing in it" { expect pieces([]).list() == [] }
 
 test "damage at the start, in the middle and at the end is located" {
   sample = Sample {}
   bytes = sample.bytes()
-  expect pieces(concat(["abc", bytes, bytes, bytes[..10], bytes, bytes[..39]])) == [
+  expect pieces(concat(["abc", bytes, bytes, bytes[..10], bytes, bytes[..39]])).list() == [
     :damage(Span { start: 0, end: 3 }),
     :packet(3, sample.packet()),
     :packet(43, sample.packet()),
@@ -39,7 +33,7 @@ test "a packet that ends inside the next one doesn't hide it" {
   var first = Sample {}
   while first.bytes().load_be16(37) != 0xa547 { first.sequence += 1 }
   second = Sample { probe: 0x0a00_0000 }
-  expect pieces(concat([first.bytes()[..37], second.bytes()]))
+  expect pieces(concat([first.bytes()[..37], second.bytes()])).list()
     == [:packet(0, first.packet()), :packet(37, second.packet())]
 }
 
@@ -72,5 +66,5 @@ test "exactly the undamaged packets are found" (sent: List<(Sample, Fate)>) {
     capture.extend(Sample {}.bytes())
   }
 
-  expect pieces(capture) == expected
+  expect pieces(capture).list() == expected
 }

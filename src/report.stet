@@ -34,27 +34,30 @@ pub fn decode<E>(
 ) -> Tally {
   var tracker = Tracker.new(), tally = Tally {}
   write(header)
-  capture.each_piece(bytes, piece => match piece {
-    :damage(span) => {
-      tally.damaged_bytes += span.end - span.start
-      notify(damage_notice(span))
-    }
-    :packet(offset, found) => {
-      verdict = tracker.admit(found.probe, Position { boot: found.boot, sequence: found.sequence })
-      match verdict {
-        :stale(staleness, last) => {
-          tally.rejected += 1
-          notify("{heading(offset, found)}: rejected: {explanation(staleness, last)}")
-          return
-        }
-        :restarted => notify("{heading(offset, found)}: accepted: the probe has restarted")
-        :first | :fresh => {}
+  for piece in capture.pieces(bytes) {
+    match piece {
+      :damage(span) => {
+        tally.damaged_bytes += span.end - span.start
+        notify(damage_notice(span))
       }
+      :packet(offset, found) => {
+        verdict =
+          tracker.admit(found.probe, Position { boot: found.boot, sequence: found.sequence })
+        match verdict {
+          :stale(staleness, last) => {
+            tally.rejected += 1
+            notify("{heading(offset, found)}: rejected: {explanation(staleness, last)}")
+            continue
+          }
+          :restarted => notify("{heading(offset, found)}: accepted: the probe has restarted")
+          :first | :fresh => {}
+        }
 
-      tally.accepted += 1
-      write(rows(found, calibrations, edit tally))
+        tally.accepted += 1
+        write(rows(found, calibrations, edit tally))
+      }
     }
-  })
+  }
 
   tally
 }
