@@ -30,6 +30,9 @@
 - Damaged packets that are next to each other are reported as one stretch of bytes.
 - Uncalibrated readings and restarts don't change the exit code. An empty capture is clean.
 - One bad row refuses the whole table, before any reading is printed. A table may have no rows.
-- The table's headings may be in any case. Spaces around cells, and empty rows, are ignored.
+- The table's headings may be in any case. Spaces around cells, and empty rows, are ignored, but a
+  cell in quotes can have no spaces outside them.
+- A table that has one of its five headings twice is refused. Any other heading may repeat.
+- A calibration's time is read to the microsecond, and finer digits are dropped.
 - An offset or a scale has a decimal point and not a comma, at most 5,000 digits, and an exponent
   from -999 to 999.

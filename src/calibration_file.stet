@@ -27,51 +27,87 @@ Problem is Shown {
   }
 }
 
+data Row { line: Size, cells: List<Text> }
+
 data Entry { line: Size, sensor: Sensor, calibration: Calibration }
 
 pub fn parse(text: Str) -> Table {
+  rows = read_rows(text)
+  header = rows.first() else fail Problem.missing_column(:probe)
+  layout = Layout.of_header(header)
+  table_of(rows[1..].map(row => layout.entry(row)))
+}
+
+// Leaves out the empty rows. csv.named_reader would refuse one that isn't as wide as the header,
+// such as a line of spaces.
+fn read_rows(text: Str) -> List<Row> {
+  var reader = csv.reader(text, ','), rows = List<Row>()
+  while reader.next() {
+    if not reader.row.all(cell => cell.is_blank()) {
+      rows.push(Row { line: reader.line, cells: reader.row })
+    }
+  }
+
+  rows
+}
+
+// How many cells a row has, and where each column is among them.
+data Layout { width: Size, probe: Size, channel: Size, effective: Size, offset: Size, scale: Size }
+
+fn Layout.of_header(header: Row) -> Layout {
+  Layout {
+    width: header.cells.size,
+    probe: find_column(header, :probe),
+    channel: find_column(header, :channel),
+    effective: find_column(header, :effective),
+    offset: find_column(header, :offset),
+    scale: find_column(header, :scale),
+  }
+}
+
+fn find_column(header: Row, column: Column) -> Size {
+  headings = header.cells.map(cell => cell.trim().lower_ascii())
+  at = headings.find_where(heading => heading == column.name)
+    else fail Problem.missing_column(column)
+  if headings[at + 1..].any(heading => heading == column.name) {
+    fail csv.ParseError { line: header.line, kind: :duplicate_column }
+  }
+
+  at
+}
+
+fn Layout.entry(self, row: Row) -> Entry {
+  if row.cells.size != @width {
+    fail csv.ParseError { line: row.line, kind: :wrong_cell_count }
+  }
+
+  sensor = Sensor {
+    probe: row.cell(@probe, :probe, digits => u32.of(try digits.to_int())),
+    channel: row.cell(@channel, :channel, digits => Channel.of(try digits.to_int())),
+  }
+
+  calibration = Calibration {
+    effective: row.cell(@effective, :effective, parse_effective),
+    offset: row.cell(@offset, :offset, Amount.parse),
+    scale: row.cell(@scale, :scale, Amount.parse),
+  }
+
+  Entry { line: row.line, sensor, calibration }
+}
+
+fn Row.cell<T: Owned>(self, at: Size, column: Column, convert: fn(Str) -> T?) -> T {
+  convert(@cells[at].trim()) else fail Problem.bad_cell(@line, column)
+}
+
+fn table_of(take entries: List<Entry>) -> Table {
   // Adding the oldest first keeps a long history from being shifted along for each row.
-  var entries = read_entries(text), calibrations = Table.new()
   entries.sort_by(entry => entry.calibration.effective)
+  var calibrations = Table.new()
   for entry in entries {
     if not calibrations.add(entry.sensor, entry.calibration) { fail Problem.duplicate(entry.line) }
   }
 
   calibrations
-}
-
-fn read_entries(text: Str) -> List<Entry> {
-  var rows = csv.named_reader(text, ',')
-  rows.rename_columns(name => name.trim().lower_ascii())
-  for column in Column.all {
-    if not rows.names.has(column.name) { fail Problem.missing_column(column) }
-  }
-
-  var entries = List<Entry>()
-  while rows.next() {
-    // This is how a spreadsheet saves an empty row.
-    if rows.row.all(each => each.is_blank()) { continue }
-
-    sensor = Sensor {
-      probe: cell(rows, :probe, digits => u32.of(try digits.to_int())),
-      channel: cell(rows, :channel, digits => Channel.of(try digits.to_int())),
-    }
-
-    row = Calibration {
-      effective: cell(rows, :effective, parse_effective),
-      offset: cell(rows, :offset, Amount.parse),
-      scale: cell(rows, :scale, Amount.parse),
-    }
-
-    entries.push(Entry { line: rows.line, sensor, calibration: row })
-  }
-
-  entries
-}
-
-fn cell<T: Owned>(rows: csv.Reader, column: Column, convert: fn(Str) -> T?) -> T {
-  text = rows.get(column.name) else panic("the header was checked for every column")
-  convert(text.trim()) else fail Problem.bad_cell(rows.line, column)
 }
 
 // A date by itself begins at midnight UTC.

@@ -27,6 +27,26 @@ test "a table from a spreadsheet" {
   expect concentration_at(text, "2026-03-02T00:00:00Z") == "53"
 }
 
+test "an empty row is ignored wherever it is, however many cells it has" {
+  empty = each("   ", "\t", ",,", ",,,,", " , ,,,,,,")
+  text = "{empty}\n{header}{empty}\n7,2,2026-03-01,0,1\n{empty}"
+  expect concentration_at(text, "2026-03-02T00:00:00Z") == "100"
+  expect parse("{text}\n7,2,2026-03-02,0,x\n") fails Problem.bad_cell(6, :scale)
+}
+
+test "a column that's needed may come only once, and any other may repeat" {
+  expect parse("\nScale,{header}") fails csv.ParseError { line: 2, kind: :duplicate_column }
+  expect concentration_at("note,note,{header}a,b,7,2,2026-03-01,0,1", "2026-03-02T00:00:00Z")
+    == "100"
+}
+
+test "a row that's short of a cell is refused" {
+  expect parse("note,{header}7,2,2026-03-01,0,1\n") fails csv.ParseError {
+    line: 2,
+    kind: :wrong_cell_count,
+  }
+}
+
 test "a table may have no rows, but it needs every column" {
   expect concentration_at(header, "2026-03-02T00:00:00Z") is none
   expect parse("") fails Problem.missing_column(:probe)
