@@ -31,18 +31,67 @@ data Row { line: Size, cells: List<Text> }
 
 data Entry { line: Size, sensor: Sensor, calibration: Calibration }
 
+// Whether a row has this sensor and calibration, each part of them under its own heading.
+spec fn Row.says(self, header: Row, sensor: Sensor, calibration: Calibration) -> Bool {
+  @cells.size == header.cells.size
+    and parsed_int(@under(header, "probe").trim()) == Int(sensor.probe)
+    and parsed_int(@under(header, "channel").trim()) == sensor.channel
+    and parse_effective(@under(header, "effective").trim()) == calibration.effective
+    and Amount.parse(@under(header, "offset").trim()) == calibration.offset
+    and Amount.parse(@under(header, "scale").trim()) == calibration.scale
+}
+
+spec fn Row.under(self, header: Row, heading: [u8]) -> Str {
+  at = header.position_of(heading) else return ""
+  if at < @cells.size { @cells[at] } else { "" }
+}
+
+spec fn Row.position_of(self, heading: [u8]) -> Int? {
+  @cells.find_where(cell => cell.trim().lower_ascii() == heading)
+}
+
+// Whether the table has each row after the header under that row's own sensor, and nothing else.
+spec fn is_loaded(rows: [Row], calibrations: Table) -> Bool {
+  rows.size > 0
+    and every row in rows[1..] {
+      any sensor: Sensor {
+        any each in calibrations.calibrations(sensor) { row.says(rows[0], sensor, each) }
+      }
+    }
+    and every sensor: Sensor {
+      every each in calibrations.calibrations(sensor) {
+        any row in rows[1..] { row.says(rows[0], sensor, each) }
+      }
+    }
+}
+
 pub fn parse(text: Str) -> Table {
+  claim if succeeds { is_loaded(read_rows(text), result) }
+
   rows = read_rows(text)
   header = rows.first() else fail Problem.missing_column(:probe)
   layout = Layout.of_header(header)
-  table_of(rows[1..].map(row => layout.entry(row)))
+  load(rows[1..].map(row => layout.entry(row)))
+}
+
+// The rows of some CSV that have anything in them, by the csv library's definition of the format.
+spec fn filled_rows(text: [u8]) -> [List<List<u8>>] {
+  csv.table_of(text, ',')
+    .filter(cells => not cells.all(cell => utf8_chars(cell).all(is_blank_char)))
 }
 
 // Leaves out the empty rows. csv.named_reader would refuse one that isn't as wide as the header,
 // such as a line of spaces.
 fn read_rows(text: Str) -> List<Row> {
+  spec filled = filled_rows(csv.without_bom(text, true))
+  claim if succeeds { csv.has_same_cells(result.map(row => row.cells), filled) }
+
   var reader = csv.reader(text, ','), rows = List<Row>()
   while reader.next() {
+    invariant reader.separator_byte() == ',' and not reader.is_exact()
+    invariant rows.size <= filled.size and filled[rows.size..] == filled_rows(reader.remaining())
+    invariant csv.has_same_cells(rows.map(row => row.cells), filled[..rows.size])
+
     if not reader.row.all(cell => cell.is_blank()) {
       rows.push(Row { line: reader.line, cells: reader.row })
     }
@@ -54,7 +103,18 @@ fn read_rows(text: Str) -> List<Row> {
 // How many cells a row has, and where each column is among them.
 data Layout { width: Size, probe: Size, channel: Size, effective: Size, offset: Size, scale: Size }
 
+spec fn Layout.describes(self, header: Row) -> Bool {
+  @width == header.cells.size
+    and header.position_of("probe") == @probe
+    and header.position_of("channel") == @channel
+    and header.position_of("effective") == @effective
+    and header.position_of("offset") == @offset
+    and header.position_of("scale") == @scale
+}
+
 fn Layout.of_header(header: Row) -> Layout {
+  claim if succeeds { result.describes(header) }
+
   Layout {
     width: header.cells.size,
     probe: find_column(header, :probe),
@@ -66,6 +126,8 @@ fn Layout.of_header(header: Row) -> Layout {
 }
 
 fn find_column(header: Row, column: Column) -> Size {
+  claim if succeeds { header.position_of(column.name) == result }
+
   headings = header.cells.map(cell => cell.trim().lower_ascii())
   at = headings.find_where(heading => heading == column.name)
     else fail Problem.missing_column(column)
@@ -77,6 +139,12 @@ fn find_column(header: Row, column: Column) -> Size {
 }
 
 fn Layout.entry(self, row: Row) -> Entry {
+  claim if succeeds {
+    every header: Row {
+      if @describes(header) { row.says(header, result.sensor, result.calibration) }
+    }
+  }
+
   if row.cells.size != @width {
     fail csv.ParseError { line: row.line, kind: :wrong_cell_count }
   }
@@ -99,11 +167,33 @@ fn Row.cell<T: Owned>(self, at: Size, column: Column, convert: fn(Str) -> T?) ->
   convert(@cells[at].trim()) else fail Problem.bad_cell(@line, column)
 }
 
-fn table_of(take entries: List<Entry>) -> Table {
+fn load(take entries: List<Entry>) -> Table {
+  claim if succeeds {
+    every entry in old entries { result.calibrations(entry.sensor).has(entry.calibration) }
+  }
+
+  claim if succeeds {
+    every sensor: Sensor {
+      every each in result.calibrations(sensor) {
+        any entry in old entries { entry.sensor == sensor and entry.calibration == each }
+      }
+    }
+  }
+
   // Adding the oldest first keeps a long history from being shifted along for each row.
   entries.sort_by(entry => entry.calibration.effective)
   var calibrations = Table.new()
-  for entry in entries {
+  for at, entry in entries {
+    invariant every done in entries[..at] {
+      calibrations.calibrations(done.sensor).has(done.calibration)
+    }
+
+    invariant every sensor: Sensor {
+      every each in calibrations.calibrations(sensor) {
+        any done in entries[..at] { done.sensor == sensor and done.calibration == each }
+      }
+    }
+
     if not calibrations.add(entry.sensor, entry.calibration) { fail Problem.duplicate(entry.line) }
   }
 

@@ -1,3 +1,5 @@
+import random
+
 const header = "probe,channel,effective,offset,scale\n"
 
 // What 100 counts on probe 7's channel 2 come to at this time.
@@ -76,4 +78,48 @@ test "two rows for one moment are refused, however it's written" {
   expect parse(
     "{header}7,2,2026-03-01,0,1\n7,2,2026-03-01T01:00:00+01:00,0,2\n"
   ) fails Problem.duplicate(3)
+}
+
+type Few = Int where 0 <= it <= 2
+data Written { probe: Few, channel: Few, day: Few, offset: i8, scale: u8 }
+
+// With so few sensors and days, rows often share some of them, and sometimes all.
+test "a table in any order is refused only for a tie" (written: List<Written>, seed: u32) {
+  var order = [0, 1, 2, 3, 4], rng = random.new(seed)
+  rng.shuffle(edit order)
+  names = ["probe", "channel", "effective", "offset", "scale"]
+  var text = order.map(at => names[at]).join(",")
+  for row in written {
+    cells = [
+      "{row.probe}",
+      "{row.channel}",
+      "1970-01-0{row.day + 1}",
+      "{row.offset}",
+      "{row.scale}",
+    ]
+    text.add("\n{order.map(at => cells[at]).join(",")}")
+  }
+
+  keys = Set.of(written.map(row => (row.probe, row.channel, row.day)))
+  if keys.size < written.size {
+    expect parse(text) fails Problem.duplicate(_)
+    return
+  }
+
+  calibrations = parse(text)
+  for probe in 0..=2 {
+    for channel in 0..=2 {
+      for day in 0..=2 {
+        latest = written
+          .filter(row => row.probe == probe and row.channel == channel and row.day <= day)
+          .max_by(row => row.day)
+        chosen = calibrations.in_effect(
+          Sensor { probe: u32(probe), channel },
+          Moment.from_seconds(day * 86_400),
+        )
+        expect chosen?.concentration(1000).text()
+          == latest.map(row => "{1000 * Int(row.scale) + row.offset}")
+      }
+    }
+  }
 }
