@@ -78,6 +78,8 @@ pub type Tracker { last_accepted: Map<u32, Position> = Map() }
     }
   }
 
+pub spec fn Tracker.last_position(self, probe: u32) -> Position? { @last_accepted.get(probe) }
+
 pub fn Tracker.new() -> Tracker {
   claim result.last_accepted.is_empty()
 

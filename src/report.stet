@@ -1,8 +1,9 @@
 // Turns a capture into rows of readings, and notices about everything else that was in it.
 
 import time
-import ./calibration { Sensor, Table }
-import ./capture { Span }
+import ./calibration { Calibration, Sensor, Table }
+import ./capture { Piece, Span }
+import ./expected
 import ./freshness { Position, Staleness, Tracker }
 import ./packet { Channel, Packet }
 
@@ -32,9 +33,33 @@ pub fn decode<E>(
   write: fn([u8]) fails E,
   notify: fn(Str),
 ) -> Tally {
+  spec pieces = capture.pieces_of(bytes)
+  spec accepted = expected.accepted(pieces)
+
+  // Each accepted packet has its rows written once, in order, and no other packet does.
+  claim before write_rows(found, table_used, _, _) {
+    accepted.get(write_rows.calls.size) == found and identical(table_used, calibrations)
+  }
+
+  claim if succeeds { write_rows.calls.size == accepted.size }
+  claim never uses write_row except [write_rows]
+
   var tracker = Tracker.new(), tally = Tally {}
+  spec var done: [Piece] = []
   write(header)
   for piece in capture.pieces(bytes) {
+    invariant pieces == done + _rest.remaining()
+    invariant every probe: u32 {
+      tracker.last_position(probe) == expected.last_position(expected.accepted(done), probe)
+    }
+
+    invariant write_rows.calls.size == expected.accepted(done).size
+
+    spec earlier = done
+    spec done = done + [piece]
+    prove done[..done.size - 1] == earlier
+    prove pieces == done + pieces[done.size..]
+    proof expected.accepted_only_grows(done, pieces[done.size..])
     match piece {
       :damage(span) => {
         tally.damaged_bytes += span.end - span.start
@@ -54,7 +79,7 @@ pub fn decode<E>(
         }
 
         tally.accepted += 1
-        write(rows(found, calibrations, edit tally))
+        write_rows(found, calibrations, write, edit tally)
       }
     }
   }
@@ -62,26 +87,61 @@ pub fn decode<E>(
   tally
 }
 
-// Returns a row for each channel that was measured. No cell can need quotes.
-fn rows(found: Packet, calibrations: Table, edit tally: Tally) -> Text {
-  measured_at = time.Timestamp.of(found.measured_at)
-  var text = ""
-  for channel, slot in found.counts {
-    counts = slot else continue
-    text.add("{measured_at},{found.probe},{channel},")
-    sensor = Sensor { probe: found.probe, channel }
-    if calibrations.in_effect(sensor, found.measured_at) is some(chosen) {
-      effective = time.Timestamp.of(chosen.effective)
-      text.add("{chosen.concentration(counts).text()},calibrated,{counts},{effective}")
-    } else {
-      text.add(",uncalibrated,{counts},")
-      tally.uncalibrated += 1
-    }
+fn write_rows<E>(found: Packet, calibrations: Table, write: fn([u8]) fails E, edit tally: Tally) {
+  spec channels = expected.measured_channels(found, 8)
 
-    text.add(",{found.boot},{found.sequence}\n")
-    tally.readings += 1
+  // Each channel that was measured gets one row, in order, and no other does.
+  claim before write_row(line, _) {
+    channels.get(write_row.calls.size) is some(channel)
+      and is_row_for(line, found, channel, calibrations)
   }
 
+  claim if succeeds { write_row.calls.size == channels.size }
+
+  for channel, slot in found.counts {
+    invariant write_row.calls.size == expected.measured_channels(found, channel).size
+
+    counts = slot else continue
+    chosen = calibrations.in_effect(Sensor { probe: found.probe, channel }, found.measured_at)
+    proof expected.measured_channel_is_next(found, channel, 8)
+    write_row(row(found, channel, counts, chosen), write)
+    tally.readings += 1
+    if chosen is none { tally.uncalibrated += 1 }
+  }
+}
+
+// A claim can't name the calls of a parameter, so every row has to go through here.
+fn write_row<E>(line: Str, write: fn([u8]) fails E) { write(line) }
+
+// Whether a line has this channel's counts, and the calibration for its own probe, channel and
+// time.
+spec fn is_row_for(line: [u8], found: Packet, channel: Int, calibrations: Table) -> Bool {
+  if not (0 <= channel < 8) { return false }
+  counts = found.counts[channel] else return false
+  chosen = calibrations.in_effect(Sensor { probe: found.probe, channel }, found.measured_at)
+  line == row(found, channel, counts, chosen)
+}
+
+// No cell can need quotes.
+fn row(found: Packet, channel: Channel, counts: u16, chosen: read Calibration?) -> Text {
+  spec start = "{time.Timestamp.of(found.measured_at)},{found.probe},{channel}"
+  spec end = "{found.boot},{found.sequence}\n"
+  claim if chosen is some(used) {
+    value = used.concentration(counts).text()
+    result == "{start},{value},calibrated,{counts},{time.Timestamp.of(used.effective)},{end}"
+  } else {
+    result == "{start},,uncalibrated,{counts},,{end}"
+  }
+
+  var text = "{time.Timestamp.of(found.measured_at)},{found.probe},{channel},"
+  if chosen is some(calibration) {
+    effective = time.Timestamp.of(calibration.effective)
+    text.add("{calibration.concentration(counts).text()},calibrated,{counts},{effective}")
+  } else {
+    text.add(",uncalibrated,{counts},")
+  }
+
+  text.add(",{found.boot},{found.sequence}\n")
   text
 }
 
