@@ -2,6 +2,7 @@
 
 import ./capture { Piece }
 import ./freshness { Position, Verdict }
+import ./notice { Notice }
 import ./packet { Packet }
 
 pub spec fn position_of(found: Packet) -> Position {
@@ -32,16 +33,31 @@ pub spec fn accepted(pieces: [Piece]) -> [Packet] {
   }
 }
 
+// The damage, the rejected packets and the restarts, in the capture's order.
+pub spec fn notices(pieces: [Piece]) -> [Notice] {
+  piece = pieces.last() else return []
+  earlier = pieces[..pieces.size - 1]
+  notices(earlier) + match piece {
+    :damage(span) => [Notice.damage(span)]
+    :packet(offset, found) => match verdict_after(accepted(earlier), found) {
+      :stale(staleness, last) => [Notice.rejected(offset, found, staleness, last)]
+      :restarted => [Notice.restarted(offset, found)]
+      :first | :fresh => []
+    }
+  }
+}
+
 // The channels below `end` that a packet measured.
 pub spec fn measured_channels(found: Packet, end: Int) -> [Int] {
   range_list(0, end).filter(channel => channel < 8 and found.counts[channel] is not none)
 }
 
-pub proof fn accepted_only_grows(done: [Piece], rest: [Piece]) {
+pub proof fn lists_only_grow(done: [Piece], rest: [Piece]) {
   decreases rest.size
   claim accepted(done).is_prefix_of(accepted(done + rest))
+  claim notices(done).is_prefix_of(notices(done + rest))
 
-  if rest.size > 0 { accepted_only_grows(done, rest[..rest.size - 1]) }
+  if rest.size > 0 { lists_only_grow(done, rest[..rest.size - 1]) }
 }
 
 pub proof fn measured_channel_is_next(found: Packet, channel: Int, end: Int) {

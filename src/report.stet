@@ -2,9 +2,10 @@
 
 import time
 import ./calibration { Calibration, Sensor, Table }
-import ./capture { Piece, Span }
+import ./capture { Piece }
 import ./expected
-import ./freshness { Position, Staleness, Tracker }
+import ./freshness { Position, Tracker }
+import ./notice { Notice }
 import ./packet { Channel, Packet }
 
 const header = "time,probe,channel,concentration,status,counts,calibration,boot,sequence\n"
@@ -44,6 +45,10 @@ pub fn decode<E>(
   claim if succeeds { write_rows.calls.size == accepted.size }
   claim never uses write_row except [write_rows]
 
+  // Each stretch of damage, rejection and restart is told once, in order, and nothing else is.
+  claim before tell(told, _) { expected.notices(pieces).get(tell.calls.size) == told }
+  claim if succeeds { tell.calls.size == expected.notices(pieces).size }
+
   var tracker = Tracker.new(), tally = Tally {}
   spec var done: [Piece] = []
   write(header)
@@ -54,16 +59,17 @@ pub fn decode<E>(
     }
 
     invariant write_rows.calls.size == expected.accepted(done).size
+    invariant tell.calls.size == expected.notices(done).size
 
     spec earlier = done
     spec done = done + [piece]
     prove done[..done.size - 1] == earlier
     prove pieces == done + pieces[done.size..]
-    proof expected.accepted_only_grows(done, pieces[done.size..])
+    proof expected.lists_only_grow(done, pieces[done.size..])
     match piece {
       :damage(span) => {
         tally.damaged_bytes += span.end - span.start
-        notify(damage_notice(span))
+        tell(:damage(span), notify)
       }
       :packet(offset, found) => {
         verdict =
@@ -71,10 +77,10 @@ pub fn decode<E>(
         match verdict {
           :stale(staleness, last) => {
             tally.rejected += 1
-            notify("{heading(offset, found)}: rejected: {explanation(staleness, last)}")
+            tell(:rejected(offset, found, staleness, last), notify)
             continue
           }
-          :restarted => notify("{heading(offset, found)}: accepted: the probe has restarted")
+          :restarted => tell(:restarted(offset, found), notify)
           :first | :fresh => {}
         }
 
@@ -110,8 +116,9 @@ fn write_rows<E>(found: Packet, calibrations: Table, write: fn([u8]) fails E, ed
   }
 }
 
-// A claim can't name the calls of a parameter, so every row has to go through here.
+// A claim can't name the calls of a parameter, so every row and notice has to go through these.
 fn write_row<E>(line: Str, write: fn([u8]) fails E) { write(line) }
+fn tell(told: Notice, notify: fn(Str)) { notify(told.text()) }
 
 // Whether a line has this channel's counts, and the calibration for its own probe, channel and
 // time.
@@ -143,22 +150,4 @@ fn row(found: Packet, channel: Channel, counts: u16, chosen: read Calibration?) 
 
   text.add(",{found.boot},{found.sequence}\n")
   text
-}
-
-fn damage_notice(span: Span) -> Text {
-  skipped = (span.end - span.start).with_noun("byte", "bytes")
-  "byte {span.start}: damaged: skipped {skipped} with no intact packet"
-}
-
-fn heading(offset: Size, found: Packet) -> Text {
-  "byte {offset}: probe {found.probe}, boot {found.boot}, sequence {found.sequence}"
-}
-
-fn explanation(staleness: Staleness, last: Position) -> Text {
-  match staleness {
-    :repeat => "repeat of the last accepted sequence number"
-    :straggler => "straggler, behind sequence {last.sequence}"
-    :ambiguous => "ambiguous, exactly half the counter's range from sequence {last.sequence}"
-    :before_restart => "straggler from before the restart to boot {last.boot}"
-  }
 }

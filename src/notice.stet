@@ -1,0 +1,35 @@
+// What the technician is told about, besides readings, and the words for it.
+
+import ./capture { Span }
+import ./freshness { Position, Staleness }
+import ./packet { Packet }
+
+pub type Notice =
+  | damage(Span)
+  | rejected(offset: Size, Packet, Staleness, last: Position)
+  | restarted(offset: Size, Packet)
+
+pub fn Notice.text(self) -> Text {
+  match self {
+    :damage(span) => {
+      skipped = (span.end - span.start).with_noun("byte", "bytes")
+      "byte {span.start}: damaged: skipped {skipped} with no intact packet"
+    }
+    :rejected(offset, found, staleness, last) =>
+      "{heading(offset, found)}: rejected: {explanation(staleness, last)}"
+    :restarted(offset, found) => "{heading(offset, found)}: accepted: the probe has restarted"
+  }
+}
+
+fn heading(offset: Size, found: Packet) -> Text {
+  "byte {offset}: probe {found.probe}, boot {found.boot}, sequence {found.sequence}"
+}
+
+fn explanation(staleness: Staleness, last: Position) -> Text {
+  match staleness {
+    :repeat => "repeat of the last accepted sequence number"
+    :straggler => "straggler, behind sequence {last.sequence}"
+    :ambiguous => "ambiguous, exactly half the counter's range from sequence {last.sequence}"
+    :before_restart => "straggler from before the restart to boot {last.boot}"
+  }
+}
