@@ -1,5 +1,6 @@
 // What a capture should give, for report.stet's claims. None of this is built, so it can be slow.
 
+import ./calibration { Sensor, Table }
 import ./capture { Piece }
 import ./freshness { Position, Verdict }
 import ./notice { Notice }
@@ -47,9 +48,23 @@ pub spec fn notices(pieces: [Piece]) -> [Notice] {
   }
 }
 
+pub spec fn damaged_bytes(pieces: [Piece]) -> Int {
+  pieces.sum(piece => if piece is :damage(span) { span.end - span.start } else { 0 })
+}
+
 // The channels below `end` that a packet measured.
 pub spec fn measured_channels(found: Packet, end: Int) -> [Int] {
   range_list(0, end).filter(channel => channel < 8 and found.counts[channel] is not none)
+}
+
+// Counts the measured channels below `end` that had no calibration yet.
+pub spec fn uncalibrated(found: Packet, end: Int, calibrations: Table) -> Int {
+  if not (0 < end <= 8) { return 0 }
+  channel = end - 1
+  known = calibrations.calibrations(Sensor { probe: found.probe, channel })
+  is_flagged =
+    found.counts[channel] is not none and known.all(each => each.effective > found.measured_at)
+  uncalibrated(found, channel, calibrations) + Int(is_flagged)
 }
 
 pub proof fn lists_only_grow(done: [Piece], rest: [Piece]) {

@@ -18,6 +18,16 @@ pub data Tally {
   uncalibrated: Int = 0,
 }
 
+// Whether these are the true counts for some pieces.
+spec fn Tally.is_for(self, pieces: [Piece], calibrations: Table) -> Bool {
+  accepted = expected.accepted(pieces)
+  @accepted == accepted.size
+    and @rejected == pieces.count(piece => piece is :packet(_, _)) - accepted.size
+    and @damaged_bytes == expected.damaged_bytes(pieces)
+    and @readings == accepted.sum(found => expected.measured_channels(found, 8).size)
+    and @uncalibrated == accepted.sum(found => expected.uncalibrated(found, 8, calibrations))
+}
+
 pub fn Tally.is_clean(self) -> Bool { @rejected == 0 and @damaged_bytes == 0 }
 
 pub fn Tally.summary(self) -> Text {
@@ -49,8 +59,14 @@ pub fn decode<E>(
   claim before tell(told, _) { expected.notices(pieces).get(tell.calls.size) == told }
   claim if succeeds { tell.calls.size == expected.notices(pieces).size }
 
+  claim if succeeds { result.is_for(pieces, calibrations) }
+
+  // A capture is never called clean if anything in it was left out.
+  claim if succeeds { result.is_clean() == (accepted.size == pieces.size) }
+
   var tracker = Tracker.new(), tally = Tally {}
   spec var done: [Piece] = []
+  proof capture.pieces_cover_the_capture(bytes)
   write(header)
   for piece in capture.pieces(bytes) {
     invariant pieces == done + _rest.remaining()
@@ -60,6 +76,9 @@ pub fn decode<E>(
 
     invariant write_rows.calls.size == expected.accepted(done).size
     invariant tell.calls.size == expected.notices(done).size
+    invariant tally.is_for(done, calibrations)
+    invariant tally.rejected >= 0 and tally.damaged_bytes >= 0 and tally.accepted <= done.size
+    invariant tally.is_clean() == (tally.accepted == done.size)
 
     spec earlier = done
     spec done = done + [piece]
@@ -103,9 +122,16 @@ fn write_rows<E>(found: Packet, calibrations: Table, write: fn([u8]) fails E, ed
   }
 
   claim if succeeds { write_row.calls.size == channels.size }
+  claim if succeeds { tally.readings == old tally.readings + channels.size }
+  claim if succeeds {
+    tally.uncalibrated == old tally.uncalibrated + expected.uncalibrated(found, 8, calibrations)
+  }
 
   for channel, slot in found.counts {
     invariant write_row.calls.size == expected.measured_channels(found, channel).size
+    invariant tally.readings == old tally.readings + write_row.calls.size
+    invariant tally.uncalibrated
+      == old tally.uncalibrated + expected.uncalibrated(found, channel, calibrations)
 
     counts = slot else continue
     chosen = calibrations.in_effect(Sensor { probe: found.probe, channel }, found.measured_at)
