@@ -1,5 +1,7 @@
 // What a capture should give, for report.stet's claims. None of this is built, so it can be slow.
 
+part proofs/expected
+
 import ./calibration { Sensor, Table }
 import ./capture { Piece }
 import ./freshness { Position, Verdict }
@@ -67,18 +69,63 @@ pub spec fn uncalibrated(found: Packet, end: Int, calibrations: Table) -> Int {
   uncalibrated(found, channel, calibrations) + Int(is_flagged)
 }
 
-pub proof fn lists_only_grow(done: [Piece], rest: [Piece]) {
-  decreases rest.size
-  claim accepted(done).is_prefix_of(accepted(done + rest))
-  claim notices(done).is_prefix_of(notices(done + rest))
+// The rest of this file checks those definitions against the harm that they must prevent.
 
-  if rest.size > 0 { lists_only_grow(done, rest[..rest.size - 1]) }
+// Whatever gives a reading was really in the capture, undamaged.
+pub proof fn accepted_packets_are_intact(bytes: [u8]) {
+  claim every found in accepted(capture.pieces_of(bytes)) {
+    any offset: Size {
+      capture.has_packet_at(bytes, offset) and found.is_read_from(bytes[offset..offset + 40])
+    }
+  }
+
+  capture.packets_are_the_intact_ones(bytes)
+  accepted_are_among(capture.pieces_of(bytes))
 }
 
-pub proof fn measured_channel_is_next(found: Packet, channel: Int, end: Int) {
-  require 0 <= channel < end <= 8, found.counts[channel] is not none
-  decreases end
-  claim measured_channels(found, end).get(measured_channels(found, channel).size) == channel
+// No piece is dropped in silence.
+pub proof fn each_piece_is_accepted_or_told(pieces: [Piece]) {
+  claim accepted(pieces).size + notices(pieces).count(told => told is not :restarted(_, _))
+    == pieces.size
+}
 
-  if channel + 1 < end { measured_channel_is_next(found, channel, end - 1) }
+// A restarted probe is heard at once, and nothing from before its restart is heard afterward.
+pub proof fn restart_is_final(earlier: [Piece], next: Packet) {
+  spec is_accepted = verdict_after(accepted(earlier), next) is not :stale(_, _)
+  spec heard = earlier.filter_map(
+    piece => if piece is :packet(_, found) and found.probe == next.probe {
+      found.boot
+    } else {
+      none
+    }
+  )
+  claim if heard.all(boot => boot < next.boot) { is_accepted }
+  claim if heard.any(boot => boot > next.boot) { not is_accepted }
+
+  last_has_the_highest_boot(earlier, next.probe)
+}
+
+// Taking out a rejected packet, or damage, changes nothing about what's accepted after it.
+pub proof fn rejected_piece_changes_nothing(before: [Piece], piece: Piece, after: [Piece]) {
+  require piece is not :packet(_, found) or verdict_after(accepted(before), found) is :stale(_, _)
+  decreases after.size
+  claim accepted(before + [piece] + after) == accepted(before + after)
+
+  if after.size > 0 {
+    rejected_piece_changes_nothing(before, piece, after[..after.size - 1])
+  }
+}
+
+// A probe has the same packets accepted as it would if it were alone in the capture.
+pub proof fn other_probes_change_nothing(pieces: [Piece], probe: u32) {
+  spec own = pieces.filter(piece => piece is :packet(_, found) and found.probe == probe)
+
+  decreases pieces.size
+
+  claim accepted(own) == accepted(pieces).filter(found => found.probe == probe)
+  claim last_position(accepted(own), probe) == last_position(accepted(pieces), probe)
+
+  if pieces.size > 0 {
+    other_probes_change_nothing(pieces[..pieces.size - 1], probe)
+  }
 }
