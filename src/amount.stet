@@ -7,9 +7,14 @@ import big
 const max_exponent = 999
 
 // Its value is units / 10^places.
-pub type Amount { units: big.Integer, places: Size }
+pub type Amount { units: big.Integer, pub readonly places: Size }
 
 Amount is Equal  // This compares digits, so 1.0 differs from 1.
+
+// The value times 10^places, which is whole if that's at least as many places as it has.
+pub spec fn Amount.scaled_to(self, places: Int) -> Int {
+  @units.value() * big.power(10, max(places - @places, 0))
+}
 
 // Reads a number such as 12, -0.25, .5 or 1.5e-3.
 pub fn Amount.parse(text: Str) -> Amount? {

@@ -7,7 +7,14 @@ pub data Sensor { probe: u32, channel: Channel }
 
 pub data Calibration { effective: Moment, offset: Amount, scale: Amount }
 
-pub fn Calibration.concentration(self, counts: u16) -> Amount { @scale.times(counts).plus(@offset) }
+pub fn Calibration.concentration(self, counts: u16) -> Amount {
+  // It's counts × scale + offset, with enough places that nothing is rounded.
+  spec places = max(@scale.places, @offset.places)
+  claim result.places == places
+  claim result.scaled_to(places) == counts * @scale.scaled_to(places) + @offset.scaled_to(places)
+
+  @scale.times(counts).plus(@offset)
+}
 
 // One sensor's calibrations, oldest first. No two take effect at once, so one is always the latest.
 type History { calibrations: List<Calibration> = [] }
