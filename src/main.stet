@@ -32,6 +32,17 @@ fn read_table(file: cli.File) -> Table {
 }
 
 fn run(options: Options) -> report.Tally {
+  // Nothing is printed until the whole table has loaded, and it's that table that's used.
+  claim before io.with_stdout { calibration_file.parse returned _ }
+  claim before report.decode(_, used, _, _) {
+    any calibration_file.parse(_) returned loaded { identical(used, loaded) }
+  }
+
+  claim report.decode.calls.size <= 1
+  claim if succeeds {
+    any report.decode returned counted { result == counted }
+  }
+
   calibrations = read_table(options.calibration)
   capture = io.reader_or_stdin(options.capture.path()).read_all() catch e {
     fail Failure.bad_input("{e}")
@@ -53,6 +64,12 @@ fn report_error(exit_code: u8, message: Str) -> u8 {
 }
 
 fn main() -> u8 {
+  claim every run returned tally {
+    result == if tally.is_clean() { 0 } else { 1 }
+  }
+
+  claim if run failed _ { result >= 2 }
+
   options = cli.read<Options>("gasprobe") catch e { return cli.report(e) }
   tally = run(options) catch failure {
     return match failure {
