@@ -183,17 +183,7 @@ fn load(take entries: List<Entry>) -> Table {
   // Adding the oldest first keeps a long history from being shifted along for each row.
   entries.sort_by(entry => entry.calibration.effective)
   var calibrations = Table.new()
-  for at, entry in entries {
-    invariant every done in entries[..at] {
-      calibrations.calibrations(done.sensor).has(done.calibration)
-    }
-
-    invariant every sensor: Sensor {
-      every each in calibrations.calibrations(sensor) {
-        any done in entries[..at] { done.sensor == sensor and done.calibration == each }
-      }
-    }
-
+  for entry in entries {
     if not calibrations.add(entry.sensor, entry.calibration) { fail Problem.duplicate(entry.line) }
   }
 

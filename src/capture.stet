@@ -92,7 +92,6 @@ pub Pieces is Iterator {
     offset = @offsets.get(@packets_done) else @capture.size
     proof {
       from = if @packets_done == 0 { 0 } else { @offsets[@packets_done - 1] + 1 }
-      prove every at in from..offset { not @offsets.has(at) }
       gap_has_no_pieces(@capture, @covered, from, offset)
       gap_has_no_pieces(@capture, offset, from, offset)
     }

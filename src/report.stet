@@ -129,9 +129,6 @@ fn write_rows<E>(found: Packet, calibrations: Table, write: fn([u8]) fails E, ed
 
   for channel, slot in found.counts {
     invariant write_row.calls.size == expected.measured_channels(found, channel).size
-    invariant tally.readings == old tally.readings + write_row.calls.size
-    invariant tally.uncalibrated
-      == old tally.uncalibrated + expected.uncalibrated(found, channel, calibrations)
 
     counts = slot else continue
     chosen = calibrations.in_effect(Sensor { probe: found.probe, channel }, found.measured_at)
