@@ -72,17 +72,53 @@ The counter has 32 bits because the half-range rule only works for gaps under ha
 bits and a packet a minute, a 23-day-old packet would look fresh.
 
 ## What's proved, and what's tested
-Proved, for every input:
-- The search for packets finds every run of 40 bytes that has both marks and the right checksum,
-  whatever is around it, and nothing else. It always ends, and can't crash.
-- Changing any one byte of a packet makes those 40 bytes fail that test. Wider damage is left to the
-  checksum, which random damage passes about one time in four billion.
-- A packet is accepted or rejected exactly as the table above says. Within one boot, and less than half
-  the range apart, that means it's accepted just when it was sent after the last accepted one, rollover
-  or not. A rejected packet, or another probe's, leaves a probe's last accepted packet as it was.
-- Of the calibrations that were loaded for a probe and channel, the lookup returns the latest in effect
-  at the time that it's given, and none only if none was in effect.
+These are proved for every capture and every table. Unless a line says otherwise, they're about a run
+that doesn't crash, run out of memory or lose its output.
 
-Only tested: reading a packet's fields, passing them to those rules, the reasons given for rejections,
-reading the table, the arithmetic, and all that's printed. test/season.py checks every row from
-100,000 simulated packets, with damage, rollovers and restarts, against an independent model.
+**Packets** (src/packet.stet, src/capture.stet)
+- Every run of 40 bytes that has both marks and the right checksum is found as a packet, whatever is
+  around it, and nothing else is. The search always ends, and can't crash.
+- A packet's probe, boot count, sequence number, time and counts are the ones in its bytes.
+- Every other byte is in a stretch of damage, and no stretch holds a byte of an intact packet.
+- Changing any one byte of a packet makes those 40 bytes fail the test. Wider damage is left to the
+  checksum, which random damage passes about one time in four billion.
+
+**Freshness** (src/freshness.stet, src/expected.stet)
+- Each packet gets the verdict and the reason in the table above. Within one boot, and less than half
+  the range apart, that means it's accepted just when it was sent after the last accepted one, rollover
+  or not.
+- A packet is accepted if its boot count is above all that its probe has sent in intact packets so
+  far, and rejected if it's below any of them.
+- Taking damage, a rejected packet or the other probes out of what was found doesn't change which of a
+  probe's packets are accepted.
+
+**Calibrations** (src/calibration_file.stet, src/calibration.stet)
+- If a table is accepted, each of its rows that isn't empty is loaded under its own probe and channel,
+  with each value taken from under its own heading, and nothing else is loaded.
+- The lookup returns a sensor's latest calibration in effect at the time that it's given, and none only
+  if none was in effect.
+- A concentration is exactly counts × scale + offset.
+
+**The report** (src/report.stet, src/main.stet)
+- There's one row for each measured channel of each intact, accepted packet, in order, and no other.
+- A row has its own packet's fields in the right columns, and uses the lookup's answer for its own
+  probe, channel and time. If there's none, it says `uncalibrated` and has no concentration.
+- There's one notice for each stretch of damage, rejection and restart, in order, with the right
+  offset and reason, and no other.
+- The summary's five counts are right. A run that finishes its report exits with 0 if nothing was
+  skipped or rejected, and otherwise with 1.
+- No row is printed until the table has loaded, and that's the table that is used.
+
+**Where the proofs stop.** These are only tested:
+- Reading the files that the command line names, and getting each row and notice to its stream. The
+  proofs follow them as far as `write_row` and `tell`, and wouldn't see output that went round those.
+- Turning a cell into a date or a decimal number, and writing one out again. The claims use the same
+  functions for this as the code does.
+- The header line, and the wording of notices, the summary and errors.
+- That a good table is accepted, what a bad one is refused for, and which failures exit with 2 or 3.
+- That nothing crashes while the table is read or the report is written. Overflow and indexes there
+  are checked at run time, and a mistake would stop the program.
+
+test/season.py checks every line of output for 100,000 simulated packets against an independent model.
+It has damage, rollovers, restarts, jumps of about half the range, clocks that are set back, and
+calibrations with times of day and zones.
