@@ -64,6 +64,7 @@ fn report_error(exit_code: u8, message: Str) -> u8 {
 }
 
 fn main() -> u8 {
+  claim cli.read<Options> failed _ or run.calls.size == 1
   claim every run returned tally {
     result == if tally.is_clean() { 0 } else { 1 }
   }
