@@ -74,6 +74,16 @@ test "a decimal comma isn't read as two cells" {
   expect parse("{header}7,2,2026-03-01,0,1,5\n") fails csv.ParseError { line: 2, .. }
 }
 
+test "ditto marks in the notes don't hide a row" {
+  text = """
+    probe,channel,effective,offset,scale,note
+    7,2,2026-01-01,0,1,methane
+    7,2,2026-02-01,0,2,\"
+    7,2,2026-03-01,0,3,\"
+    """
+  expect problem_in(text) is not none
+}
+
 test "two rows for one moment are refused, however it's written" {
   expect parse(
     "{header}7,2,2026-03-01,0,1\n7,2,2026-03-01T01:00:00+01:00,0,2\n"
