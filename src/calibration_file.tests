@@ -133,3 +133,34 @@ test "a table in any order is refused only for a tie" (written: List<Written>, s
     }
   }
 }
+
+// Notes as a spreadsheet saves them, and as someone might type them without knowing CSV's rules.
+const saved_notes: List<Text> = [
+  "methane",
+  "\"2\"\" pipe, 2026-01-05, wet, cold, windy\"",
+  "\"Checked\n2026-01-05\"",
+  "\"Checked the head, seal, filter,\r\nhose, valve, cap\"",
+]
+
+const stray_quotes: List<Text> = ["\"", "\"new head", "2\""]
+
+test "no note changes a calibration, and only a stray quote refuses the table" {
+  any_note = saved_notes + stray_quotes
+  notes = [each(any_note), each(any_note), each(any_note)]
+  note_column = each(0..=5)
+  var lines: List<List<Text>> = [
+    ["probe", "channel", "effective", "offset", "scale"],
+    ["7", "2", "2026-02-01", "1", "2"],
+    ["7", "2", "2026-03-01", "3", "4"],
+  ]
+  for at, note in notes { lines[at].insert(note_column, note) }
+  text = lines.map(cells => cells.join(",")).join("\n")
+
+  _ = parse(text) catch _ {
+    expect notes.any(note => stray_quotes.has(note))
+    return
+  }
+
+  expect concentration_at(text, "2026-02-01T00:00:00Z") == "201"
+  expect concentration_at(text, "2026-03-01T00:00:00Z") == "403"
+}
