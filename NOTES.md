@@ -7,6 +7,10 @@
 - **When does a calibration's date begin?** At midnight UTC. A row may give a time and a zone instead.
 - **What if two rows give the same probe, channel and date?** Neither is the latest, so the table is
   refused.
+- **What if a note seems to have a row inside it?** Two stray quotes, such as ditto marks, are valid CSV
+  for one long note, which would hide a calibration. So the table is refused if a cell has a line break,
+  four or more commas, and a date by itself between those. That also refuses a real note of that shape,
+  and misses a hidden row whose date is miswritten. The alternative is to allow no line break in a cell.
 - **How is a restart recognized?** By a boot count in each packet, which the probe has to keep through
   a power cut. If a probe loses its count, or is replaced by one with the same id and a lower count,
   its packets are rejected for the rest of that capture.

@@ -15,7 +15,11 @@ pub table Column | expected: LogLine {
   scale          | "a number such as 0.0015 or 1.5e-3"
 }
 
-pub type Problem = missing_column(Column) | bad_cell(line: Size, Column) | duplicate(line: Size)
+pub type Problem =
+  | missing_column(Column)
+  | bad_cell(line: Size, Column)
+  | duplicate(line: Size)
+  | hidden_row(line: Size)
 
 Problem is Shown {
   fn text(self) -> LogLine {
@@ -23,6 +27,8 @@ Problem is Shown {
       :missing_column(column) => "the header has no column named {column.name}"
       :bad_cell(line, column) => "line {line}: {column.name} must be {column.expected}"
       :duplicate(line) => "line {line}: an earlier row has the same probe, channel and date"
+      :hidden_row(line) =>
+        "line {line}: a quote isn't closed until a later line, and seems to enclose another row"
     }
   }
 }
@@ -69,6 +75,10 @@ pub fn parse(text: Str) -> Table {
   claim if succeeds { is_loaded(read_rows(text), result) }
 
   rows = read_rows(text)
+  if rows.first_where(row => row.cells.any(cell => hides_a_row(cell))) is some(row) {
+    fail Problem.hidden_row(row.line)
+  }
+
   header = rows.first() else fail Problem.missing_column(:probe)
   layout = Layout.of_header(header)
   load(rows[1..].map(row => layout.entry(row)))
@@ -98,6 +108,15 @@ fn read_rows(text: Str) -> List<Row> {
   }
 
   rows
+}
+
+// Two stray quotes in a column of notes, such as ditto marks, make one cell of all that's between
+// them. That's valid CSV, and so is a real note of several lines, so this looks for what any row
+// would leave in the cell: a line break, the commas between its columns, and its date.
+fn hides_a_row(cell: Str) -> Bool {
+  cell.has('\n')
+    and cell.count(",") >= Column.all.size - 1
+    and cell.split_in(ascii_set(",\n")).any(piece => parse_effective(piece.trim()) is not none)
 }
 
 // How many cells a row has, and where each column is among them.

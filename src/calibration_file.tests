@@ -81,7 +81,7 @@ test "ditto marks in the notes don't hide a row" {
     7,2,2026-02-01,0,2,\"
     7,2,2026-03-01,0,3,\"
     """
-  expect problem_in(text) is not none
+  expect problem_in(text) == Problem.hidden_row(3)
 }
 
 test "two rows for one moment are refused, however it's written" {
