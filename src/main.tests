@@ -75,6 +75,15 @@ test "input that can't be used exits with 2, and prints no readings" with scenar
   })
 }
 
+test "a second table is refused, and doesn't replace the first" with scenarios {
+  with_capture(Sample {}.bytes(), () => {
+    write_file("newer.csv", "{columns}\n7,0,2026-02-01,0,0.02\n")
+    result = run_command("capture -c newer.csv {each("-c", "--calibration")} table.csv")
+    expect result.exit_code == 2 and result.stdout == ""
+    expect result.stderr.contains("was given twice")
+  })
+}
+
 test "a reader that goes away ends the tool with 141" with scenarios {
   with_capture(Sample {}.bytes(), () => {
     process = start_command("capture -c table.csv")
