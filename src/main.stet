@@ -71,7 +71,7 @@ fn main() -> u8 {
 
   claim if run failed _ { result >= 2 }
 
-  options = cli.read<Options>("gasprobe") catch e { return cli.report(e) }
+  options = cli.read<Options>("gasprobe", reject_repeats: true) catch e { return cli.report(e) }
   tally = run(options) catch failure {
     return match failure {
       :bad_input(message) => report_error(2, message)
