@@ -40,6 +40,10 @@ diff expected out
 if [ -w /dev/full ]; then
   expect_exit 3 sh -c '"$PROGRAM" capture.bin -c calibration.csv > /dev/full'
   expect_text err 'the output is incomplete'
+
+  # The readings are still written when the notices can't be.
+  expect_exit 3 sh -c '"$PROGRAM" capture.bin -c calibration.csv 2> /dev/full'
+  diff expected out
 fi
 
 expect_exit 2 "$PROGRAM" missing -c calibration.csv
