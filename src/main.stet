@@ -71,6 +71,10 @@ fn main() -> u8 {
 
   claim if run failed _ { result >= 2 }
 
+  // A run never looks complete if a notice or the summary couldn't be written.
+  claim if Stderr.write returned :failed(_) { result >= 2 }
+  claim never uses Log except [Stderr.write, cli.report, report_error]
+
   options = cli.read<Options>("gasprobe", reject_repeats: true) catch e { return cli.report(e) }
   tally = run(options) catch failure {
     return match failure {
