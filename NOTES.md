@@ -33,6 +33,7 @@
 - A negative concentration is printed as it is.
 - Damaged packets that are next to each other are reported as one stretch of bytes.
 - Uncalibrated readings and restarts don't change the exit code. An empty capture is clean.
+- If standard error can't be written, all the readings are still printed before the run exits with 3.
 - A run takes one table, and a second `--calibration` is refused.
 - One bad row refuses the whole table, before any reading is printed. A table may have no rows.
 - The table's headings may be in any case. Spaces around cells, and empty rows, are ignored, but a

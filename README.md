@@ -25,8 +25,9 @@ Everything else goes to standard error:
     4 packets accepted, 2 rejected, 17 damaged bytes skipped; 6 readings, 1 uncalibrated
 
 It exits with 0 if every packet was accepted, 1 if it skipped damage or rejected a packet, 2 if it
-couldn't use its arguments or files, and 3 if output was lost. A capture named `-` is read from
-standard input. The capture is held in memory: two million packets take about 100 MB and 4 seconds.
+couldn't use its arguments or files, and 3 if output to either stream was lost. A capture named `-` is
+read from standard input. The capture is held in memory: two million packets take about 100 MB and 4
+seconds.
 
 ## The calibration table
 It's a CSV file with these columns, in any order. Its rows may be in any order too, and other columns
@@ -107,6 +108,7 @@ that doesn't crash, run out of memory or lose its output.
   offset and reason, and no other.
 - The summary's five counts are right. A run that finishes its report exits with 0 if nothing was
   skipped or rejected, and otherwise with 1.
+- If a notice or the summary can't be written, the run exits with neither of those.
 - No row is printed until the table has loaded, and that's the table that is used.
 
 **Where the proofs stop.** These are only tested:

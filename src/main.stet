@@ -48,15 +48,37 @@ fn run(options: Options) -> report.Tally {
     fail Failure.bad_input("{e}")
   }
 
-  var tally = report.Tally {}
+  // A lost notice fails the run only at its end, so that it costs no readings.
+  var tally = report.Tally {}, is_all_told = true
   io.with_stdout(write => {
-    tally = report.decode(capture, calibrations, write, notice => io.print_error(notice))
+    (tally, is_all_told) = print_report(capture, calibrations, write)
   }) catch e {
     fail Failure.write_failed("the output is incomplete: {e.text()}")
   }
 
+  if not print_notice(tally.summary()) { is_all_told = false }
+  if not is_all_told { fail Failure.write_failed("the notices are incomplete") }
   tally
 }
+
+// Also returns whether every notice was written.
+fn print_report<E>(
+  capture: [u8],
+  calibrations: Table,
+  write: fn([u8]) fails E,
+) -> (report.Tally, Bool) {
+  claim if succeeds { result.1 == (Stderr.write never returned :failed(_)) }
+
+  var is_all_told = true
+  tally = report.decode(capture, calibrations, write, notice => {
+    if not print_notice(notice) { is_all_told = false }
+  })
+
+  (tally, is_all_told)
+}
+
+// io.print_error would ignore a failed write. A notice holds no outside text, so needs no escaping.
+fn print_notice(line: Str) -> Bool { Stderr.write("{line}\n") is :done }
 
 // Prints the message on standard error, with any control characters escaped, and returns the code.
 fn report_error(exit_code: u8, message: Str) -> u8 {
@@ -83,6 +105,5 @@ fn main() -> u8 {
     }
   }
 
-  io.print_error(tally.summary())
   if tally.is_clean() { 0 } else { 1 }
 }
