@@ -110,6 +110,7 @@ that doesn't crash, run out of memory or lose its output.
   skipped or rejected, and otherwise with 1.
 - If a notice or the summary can't be written, the run exits with neither of those.
 - No row is printed until the table has loaded, and that's the table that is used.
+- All that was read of the capture and of the table is decoded.
 
 **Where the proofs stop.** These are only tested:
 - Reading the files that the command line names, and getting each row and notice to its stream. The

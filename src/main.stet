@@ -24,6 +24,10 @@ Options is cli.Cli {
 type Failure = bad_input(Text) | write_failed(Text)
 
 fn read_table(file: cli.File) -> Table {
+  claim before calibration_file.parse(text) {
+    last io.Reader.read_all returned contents and text == contents.utf8_lossy()
+  }
+
   bytes = io.reader(file.path()).read_all() catch e { fail Failure.bad_input("{e}") }
 
   // A spreadsheet may save a column of notes in another encoding. A cell that matters can't be
@@ -36,6 +40,11 @@ fn run(options: Options) -> report.Tally {
   claim before io.with_stdout { calibration_file.parse returned _ }
   claim before report.decode(_, used, _, _) {
     any calibration_file.parse(_) returned loaded { identical(used, loaded) }
+  }
+
+  // All that was read of the capture is decoded, and only once.
+  claim before report.decode(decoded, _, _, _) {
+    last io.Reader.read_all returned bytes and decoded == bytes
   }
 
   claim report.decode.calls.size <= 1
