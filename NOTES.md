@@ -12,9 +12,17 @@
   four or more commas, and a date by itself between those. That also refuses a real note of that shape,
   and misses a hidden row whose date is miswritten. The alternative is to allow no line break in a cell.
 - **How is a restart recognized?** By a boot count in each packet, which the probe has to keep through
-  a power cut. If a probe loses its count, or is replaced by one with the same id and a lower count,
-  its packets are rejected for the rest of that capture.
-- **Does "last accepted" carry over from one run to the next?** No. Each capture is judged alone.
+  a power cut. If a probe loses its count, or is replaced by one with the same id, its packets are
+  rejected until they pass the old boot count and sequence number, which may take the rest of that
+  capture. The alternative is to take a later time as a restart, which would trust the probe's clock.
+- **Should an unlikely time be flagged?** It isn't. A probe whose clock says 1970 or 2106 gets that date's
+  calibration, or none, with no notice. The alternative is a notice when a probe's time jumps.
+- **What if two intact packets overlap?** Both count, so that a false one can't hide a good one. But 40
+  bytes across two good packets could pass for a third, and give false readings. That takes a crafted
+  capture, or about one chance in 2⁵⁶ at each byte of random data. The alternative is to drop a packet
+  that lies wholly inside two that are back to back.
+- **Does "last accepted" carry over from one run to the next?** No. Each capture is judged alone, so a
+  packet that's in two captures gives its readings in both.
 
 ## Rules that must always hold
 1. A damaged packet never gives me a reading.

@@ -82,7 +82,8 @@ that doesn't crash, run out of memory or lose its output.
 - A packet's probe, boot count, sequence number, time and counts are the ones in its bytes.
 - Every other byte is in a stretch of damage, and no stretch holds a byte of an intact packet.
 - Changing any one byte of a packet makes those 40 bytes fail the test. Wider damage is left to the
-  checksum, which random damage passes about one time in four billion.
+  checksum, which random damage passes about one time in four billion. Whatever passes is taken for a
+  real packet, even if it overlaps others, and its boot count can get good packets rejected.
 
 **Freshness** (src/freshness.stet, src/expected.stet)
 - Each packet gets the verdict and the reason in the table above. Within one boot, and less than half
@@ -104,10 +105,9 @@ that doesn't crash, run out of memory or lose its output.
 - There's one row for each measured channel of each intact, accepted packet, in order, and no other.
 - A row has its own packet's fields in the right columns, and uses the lookup's answer for its own
   probe, channel and time. If there's none, it says `uncalibrated` and has no concentration.
-- There's one notice for each stretch of damage, rejection and restart, in order, with the right
-  offset and reason, and no other.
-- The summary's five counts are right. A run that finishes its report exits with 0 if nothing was
-  skipped or rejected, and otherwise with 1.
+- There's one notice for each stretch of damage, rejection and restart, in order, and no other. Each is
+  made from the right offset and reason, and the summary from the right five counts.
+- A run that finishes its report exits with 0 if nothing was skipped or rejected, and otherwise with 1.
 - If a notice or the summary can't be written, the run exits with neither of those.
 - No row is printed until the table has loaded, and that's the table that is used.
 - All that was read of the capture and of the table is decoded.
@@ -117,7 +117,8 @@ that doesn't crash, run out of memory or lose its output.
   proofs follow them as far as `write_row` and `tell`, and wouldn't see output that went round those.
 - Turning a cell into a date or a decimal number, and writing one out again. The claims use the same
   functions for this as the code does.
-- The header line, and the wording of notices, the summary and errors.
+- The header line, and the text of notices, the summary and errors, including the numbers in them.
+- Noticing that stray quotes have made a row part of a note. The claims only see the rows that CSV does.
 - That a good table is accepted, what a bad one is refused for, and which failures exit with 2 or 3.
 - That nothing crashes while the table is read or the report is written. Overflow and indexes there
   are checked at run time, and a mistake would stop the program.
