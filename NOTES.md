@@ -1,28 +1,9 @@
 # Notes
 
 ## Open questions about the spec
-- **Is the offset applied before or after the scale?** The spec doesn't say. The program computes
-  `counts × scale + offset`, so the offset is a concentration. A table that was written for
-  `(counts − offset) × scale` would give wrong numbers, and nothing could detect that.
-- **When does a calibration's date begin?** At midnight UTC. A row may give a time and a zone instead.
-- **What if two rows give the same probe, channel and date?** Neither is the latest, so the table is
-  refused.
-- **What if a note seems to have a row inside it?** Two stray quotes, such as ditto marks, are valid CSV
-  for one long note, which would hide a calibration. So the table is refused if a cell has a line break,
-  four or more commas, and a date by itself between those. That also refuses a real note of that shape,
-  and misses a hidden row whose date is miswritten. The alternative is to allow no line break in a cell.
-- **How is a restart recognized?** By a boot count in each packet, which the probe has to keep through
-  a power cut. If a probe loses its count, or is replaced by one with the same id, its packets are
-  rejected until they pass the old boot count and sequence number, which may take the rest of that
-  capture. The alternative is to take a later time as a restart, which would trust the probe's clock.
-- **Should an unlikely time be flagged?** It isn't. A probe whose clock says 1970 or 2106 gets that date's
-  calibration, or none, with no notice. The alternative is a notice when a probe's time jumps.
-- **What if two intact packets overlap?** Both count, so that a false one can't hide a good one. But 40
-  bytes across two good packets could pass for a third, and give false readings. That takes a crafted
-  capture, or about one chance in 2⁵⁶ at each byte of random data. The alternative is to drop a packet
-  that lies wholly inside two that are back to back.
-- **Does "last accepted" carry over from one run to the next?** No. Each capture is judged alone, so a
-  packet that's in two captures gives its readings in both.
+- **How much may an edit change the state file's form?** Only as the ticket lists, and a number may have
+  leading zeros. Quotes, spaces, signs, a header in capitals and a row of only commas are refused, though
+  the calibration table allows them. The alternative is to read both files as loosely.
 
 ## Rules that must always hold
 1. A damaged packet never gives me a reading.
@@ -34,8 +15,20 @@
 6. Every reading uses the latest calibration for its own probe and channel that was in effect when
    it was measured.
 7. A reading with no such calibration is flagged, and never shows a concentration.
+8. Cutting a capture between packets, and running the parts in order with one state file, gives exactly
+   the readings and the final file that one run would.
+9. A packet is never remembered unless all its readings were written, and the state file is never left
+   half written.
+10. A damaged or rejected packet never changes what's remembered.
 
 ## Other rules
+- With `--state`, a listed probe is judged as if its row's packet had come earlier in the capture. The file
+  is saved last, and only by a run that exits with 0 or 1.
+- An accepted packet that's more than one ahead within its boot gets a notice of how many are missing.
+- A listed probe is silent if none of its packets was accepted, even if some were rejected.
+- A damaged packet counts as missing too, once a later one from the same boot is accepted.
+- A state file may have empty lines before its header. One that has nothing else is empty.
+- A run that's refused doesn't say that it's starting a new state file.
 - A packet's time plays no part in whether it's fresh, so a probe's clock may be set back.
 - A packet that measured no channels is judged like any other, and gives no rows.
 - A negative concentration is printed as it is.
@@ -44,6 +37,9 @@
 - If standard error can't be written, all the readings are still printed before the run exits with 3.
 - A run takes one table, and a second `--calibration` is refused.
 - One bad row refuses the whole table, before any reading is printed. A table may have no rows.
+- A table is refused if two rows have the same probe, channel and date.
+- A table is refused if a cell has a line break, four or more commas, and a date by itself between those,
+  since stray quotes seem to have made a row part of a note. That also refuses a real note of that shape.
 - The table's headings may be in any case. Spaces around cells, and empty rows, are ignored, but a
   cell in quotes can have no spaces outside them.
 - A table that has one of its five headings twice is refused. Any other heading may repeat.
