@@ -36,7 +36,7 @@ pub spec fn accepted(pieces: [Piece]) -> [Packet] {
   }
 }
 
-// The damage, the rejected packets and the restarts, in the capture's order.
+// The damage, the rejected packets, the restarts and the gaps, in the capture's order.
 pub spec fn notices(pieces: [Piece]) -> [Notice] {
   piece = pieces.last() else return []
   earlier = pieces[..pieces.size - 1]
@@ -45,7 +45,8 @@ pub spec fn notices(pieces: [Piece]) -> [Notice] {
     :packet(offset, found) => match verdict_after(accepted(earlier), found) {
       :stale(staleness, last) => [Notice.rejected(offset, found, staleness, last)]
       :restarted => [Notice.restarted(offset, found)]
-      :first | :fresh => []
+      :fresh(missing, last) if missing > 0 => [Notice.gap(offset, found, missing, last)]
+      :first | :fresh(_, _) => []
     }
   }
 }
@@ -85,7 +86,8 @@ pub proof fn accepted_packets_are_intact(bytes: [u8]) {
 
 // No piece is dropped in silence.
 pub proof fn each_piece_is_accepted_or_told(pieces: [Piece]) {
-  claim accepted(pieces).size + notices(pieces).count(told => told is not :restarted(_, _))
+  claim accepted(pieces).size
+      + notices(pieces).count(told => told is :damage(_) | :rejected(_, _, _, _))
     == pieces.size
 }
 

@@ -10,7 +10,11 @@ pub data Position { boot: u32, sequence: u32 }
 // A packet that's exactly half the range away is ambiguous, since it's as far behind as ahead.
 pub type Staleness = repeat | straggler | ambiguous | before_restart
 
-pub type Verdict = first | fresh | restarted | stale(Staleness, last: Position)
+pub type Verdict =
+  | first
+  | fresh(missing: u32, last: Position)  // `missing` counts the packets in between.
+  | restarted
+  | stale(Staleness, last: Position)
 
 // How many times a counter that rolls over has to go up to get from one number to another.
 spec fn steps(from: Int, to: Int) -> Int {
@@ -28,7 +32,8 @@ pub spec fn verdict_for(last_accepted: Position?, next: Position) -> Verdict {
   last = last_accepted else return :first
   if next.boot > last.boot { return :restarted }
   if next.boot < last.boot { return :stale(:before_restart, last) }
-  if 0 < steps(last.sequence, next.sequence) < 1 << 31 { return :fresh }
+  ahead = steps(last.sequence, next.sequence)
+  if 0 < ahead < 1 << 31 { return :fresh(u32(ahead - 1), last) }
   if 0 < steps(next.sequence, last.sequence) < 1 << 31 { return :stale(:straggler, last) }
   if next.sequence == last.sequence { :stale(:repeat, last) } else { :stale(:ambiguous, last) }
 }
@@ -45,12 +50,12 @@ fn judge(last: Position, next: Position) -> Verdict {
   ahead = next.sequence -% last.sequence
   if ahead == 0 { return :stale(:repeat, last) }
   if ahead == half_range { return :stale(:ambiguous, last) }
-  if ahead < half_range { :fresh } else { :stale(:straggler, last) }
+  if ahead < half_range { :fresh(ahead - 1, last) } else { :stale(:straggler, last) }
 }
 
-// Whichever rollovers fall between them, a packet that was sent later is accepted, and one that
-// wasn't is rejected for the true reason. Each packet has a true count, of which its sequence
-// number is the low bits.
+// Whichever rollovers fall between them, a packet that was sent later is accepted with the true
+// number missing, and one that wasn't is rejected for the true reason. Each packet has a true
+// count, of which its sequence number is the low bits.
 pub proof fn rollover_hides_nothing(
   last: Position,
   last_count: Int,
@@ -60,7 +65,8 @@ pub proof fn rollover_hides_nothing(
   require last.boot == next.boot, last_count >= 0, next_count >= 0
   require last.sequence == last_count % (1 << 32), next.sequence == next_count % (1 << 32)
   require -(1 << 31) <= next_count - last_count < 1 << 31
-  claim (judge(last, next) is :fresh) == (next_count > last_count)
+  claim (judge(last, next) is :fresh(_, _)) == (next_count > last_count)
+  claim if judge(last, next) is :fresh(missing, _) { missing == next_count - last_count - 1 }
   claim (judge(last, next) is :stale(:repeat, _)) == (next_count == last_count)
   claim (judge(last, next) is :stale(:straggler, _)) == (0 < last_count - next_count < 1 << 31)
 }

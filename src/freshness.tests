@@ -3,8 +3,9 @@ fn at(sequence: u32, boot: u32 = 1) -> Position { Position { boot, sequence } }
 test "the edges of half the range, from either side of a rollover" {
   last = at(each(0, 5, 0x7fff_ffff, 0x8000_0000, 0xffff_ffff))
   expect judge(last, last) == :stale(:repeat, last)
-  expect judge(last, at(last.sequence +% 1)) == :fresh
-  expect judge(last, at(last.sequence +% 0x7fff_ffff)) == :fresh
+  expect judge(last, at(last.sequence +% 1)) == :fresh(0, last)
+  expect judge(last, at(last.sequence +% 2)) == :fresh(1, last)
+  expect judge(last, at(last.sequence +% 0x7fff_ffff)) == :fresh(0x7fff_fffe, last)
   expect judge(last, at(last.sequence +% 0x8000_0000)) == :stale(:ambiguous, last)
   expect judge(last, at(last.sequence +% 0x8000_0001)) == :stale(:straggler, last)
   expect judge(last, at(last.sequence -% 1)) == :stale(:straggler, last)
@@ -18,7 +19,7 @@ test "a restart is heard at once, and stragglers from before it aren't" {
   expect tracker.admit(7, at(3, boot: 2)) == :restarted
   expect tracker.admit(7, at(501)) == :stale(:before_restart, at(3, boot: 2))
   expect tracker.admit(7, at(3, boot: 2)) == :stale(:repeat, at(3, boot: 2))
-  expect tracker.admit(7, at(4, boot: 2)) == :fresh
+  expect tracker.admit(7, at(4, boot: 2)) == :fresh(0, at(3, boot: 2))
 }
 
 test "going back to zero isn't a restart by itself" {

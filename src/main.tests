@@ -43,6 +43,16 @@ test "a rejected packet exits with 1" with scenarios {
   })
 }
 
+test "missing packets change neither the summary nor the exit code" with scenarios {
+  with_capture(Sample {}.bytes() + Sample { sequence: 2, counts: [none; 8] }.bytes(), () => {
+    expect run_command("capture -c table.csv") == CommandResult {
+      stdout: "{header}{row}",
+      stderr: "byte 40: probe 7, boot 1, sequence 2: accepted: 1 packet missing after sequence 0\n"
+        + "2 packets accepted, 0 rejected, 0 damaged bytes skipped; 1 reading, 0 uncalibrated\n",
+    }
+  })
+}
+
 test "an empty capture on standard input gives just the header" with scenarios {
   with_capture([], () => {
     expect run_command("- -c table.csv", input: "") == CommandResult {

@@ -8,6 +8,7 @@ pub type Notice =
   | damage(Span)
   | rejected(offset: Size, Packet, Staleness, last: Position)
   | restarted(offset: Size, Packet)
+  | gap(offset: Size, Packet, missing: u32, last: Position)
 
 pub fn Notice.text(self) -> Text {
   match self {
@@ -18,6 +19,10 @@ pub fn Notice.text(self) -> Text {
     :rejected(offset, found, staleness, last) =>
       "{heading(offset, found)}: rejected: {explanation(staleness, last)}"
     :restarted(offset, found) => "{heading(offset, found)}: accepted: the probe has restarted"
+    :gap(offset, found, missing, last) => {
+      packets = Int(missing).with_noun("packet", "packets")
+      "{heading(offset, found)}: accepted: {packets} missing after sequence {last.sequence}"
+    }
   }
 }
 

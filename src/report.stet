@@ -37,7 +37,7 @@ pub fn Tally.summary(self) -> Text {
 }
 
 // Passes the lines of a CSV file to `write`, and a sentence to `notify` for each stretch of damage,
-// rejected packet and restart. Both come in the capture's order.
+// rejected packet, restart and gap. Both come in the capture's order.
 pub fn decode<E>(
   bytes: [u8],
   calibrations: Table,
@@ -55,7 +55,7 @@ pub fn decode<E>(
   claim if succeeds { write_rows.calls.size == accepted.size }
   claim never uses write_row except [write_rows]
 
-  // Each stretch of damage, rejection and restart is told once, in order, and nothing else is.
+  // Each stretch of damage, rejection, restart and gap is told once, in order, and nothing else is.
   claim before tell(told, _) { expected.notices(pieces).get(tell.calls.size) == told }
   claim if succeeds { tell.calls.size == expected.notices(pieces).size }
 
@@ -100,7 +100,8 @@ pub fn decode<E>(
             continue
           }
           :restarted => tell(:restarted(offset, found), notify)
-          :first | :fresh => {}
+          :fresh(missing, last) if missing > 0 => tell(:gap(offset, found, missing, last), notify)
+          :first | :fresh(_, _) => {}
         }
 
         tally.accepted += 1

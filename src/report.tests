@@ -68,6 +68,25 @@ test "each stale packet gets a reason and no row" {
   expect output.tally == Tally { accepted: 3, rejected: 4, readings: 3 }
 }
 
+test "a gap within one boot is told, and a packet that turns up in it is a straggler" {
+  output = output_of(capture_of([
+    Sample { sequence: 0xffff_fffe },
+    Sample { sequence: 1 },
+    Sample { sequence: 0 },
+    Sample { sequence: 2 },
+    Sample { sequence: 1203 },
+    Sample { boot: 2, sequence: 2000 },
+  ]))
+
+  expect output.notices == [
+    "byte 40: probe 7, boot 1, sequence 1: accepted: 2 packets missing after sequence 4294967294",
+    "byte 80: probe 7, boot 1, sequence 0: rejected: straggler, behind sequence 1",
+    "byte 160: probe 7, boot 1, sequence 1203: accepted: 1,200 packets missing after sequence 2",
+    "byte 200: probe 7, boot 2, sequence 2000: accepted: the probe has restarted",
+  ]
+  expect output.tally == Tally { accepted: 5, rejected: 1, readings: 5 }
+}
+
 test "a packet with no channels is accepted, and gives no row" {
   output = output_of(capture_of([Sample { counts: [none; 8] }, Sample {}]))
   expect output.rows == [] and output.tally == Tally { accepted: 1, rejected: 1 }
@@ -80,6 +99,9 @@ test "a capture with a damaged packet reads as it would without that packet" {
   bytes[packet.size + each(0..packet.size)] ^= 0x40
   output = output_of(bytes)
   expect output.rows == output_of(capture_of([samples[0], samples[2]])).rows
-  expect output.notices == ["byte 40: damaged: skipped 40 bytes with no intact packet"]
+  expect output.notices == [
+    "byte 40: damaged: skipped 40 bytes with no intact packet",
+    "byte 80: probe 7, boot 1, sequence 2: accepted: 1 packet missing after sequence 0",
+  ]
   expect output.tally == Tally { accepted: 2, damaged_bytes: 40, readings: 2 }
 }

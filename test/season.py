@@ -125,9 +125,12 @@ def verdict(last, sent):
         seen[f"half the range {ahead - HALF:+}"] += 1
     if ahead == 0:
         return "repeat", "rejected: repeat of the last accepted sequence number"
-    if ahead < behind:
+    if ahead == 1:
         return "fresh", None
     sequence = last.number % RANGE
+    if ahead < behind:
+        packets = "1 packet" if ahead == 2 else f"{ahead - 1:,} packets"
+        return "gap", f"accepted: {packets} missing after sequence {sequence}"
     if behind < ahead:
         return "straggler", f"rejected: straggler, behind sequence {sequence}"
     reason = f"ambiguous, exactly half the counter's range from sequence {sequence}"
@@ -175,11 +178,11 @@ def write_capture(capture, table):
             notices.append(f"{heading}: {words}")
 
         # Without jumps, the verdict follows from the order in which packets were really sent.
-        is_accepted = kind in ["first", "restart", "fresh"]
+        is_accepted = kind in ["first", "restart", "fresh", "gap"]
         assert sent.probe in JUMPY or is_accepted == (last is None or sent.order > last.order)
         if is_accepted:
             seen["clock set back"] += last is not None and sent.seconds < last.seconds
-            seen["rollover"] += kind == "fresh" and sequence < last.number % RANGE
+            seen["rollover"] += kind in ["fresh", "gap"] and sequence < last.number % RANGE
             last_accepted[sent.probe] = sent
             accepted += 1
             rows.extend(expected_rows(table, sent))
@@ -211,7 +214,7 @@ def main():
     for case in [
         "first", "fresh", "restart", "old boot", "repeat", "straggler", "ambiguous", "rollover",
         "half the range -1", "half the range +0", "half the range +1", "clock set back",
-        "measured at the very second", "measured a second too early",
+        "measured at the very second", "measured a second too early", "gap",
     ]:
         assert seen[case] >= 10, f"the season has only {seen[case]} of: {case}"
 
