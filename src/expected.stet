@@ -4,7 +4,7 @@ part proofs/expected
 
 import ./calibration { Sensor, Table }
 import ./capture { Piece }
-import ./freshness { Position, Verdict }
+import ./freshness { LastPacket, Position, State, Verdict }
 import ./notice { Notice }
 import ./packet { Packet }
 
@@ -12,24 +12,25 @@ pub spec fn position_of(found: Packet) -> Position {
   Position { boot: found.boot, sequence: found.sequence }
 }
 
-pub spec fn last_position(accepted: [Packet], probe: u32) -> Position? {
-  last = accepted.last() else return none
+// Here and below, `known` is the state that the capture starts from.
+pub spec fn last_packet(known: State, accepted: [Packet], probe: u32) -> LastPacket? {
+  last = accepted.last() else return known.get(probe)
   if last.probe == probe {
-    position_of(last)
+    LastPacket { position: position_of(last), measured_at: last.measured_at }
   } else {
-    last_position(accepted[..accepted.size - 1], probe)
+    last_packet(known, accepted[..accepted.size - 1], probe)
   }
 }
 
 // A verdict depends on nothing but the last packet that was accepted from the same probe.
-pub spec fn verdict_after(accepted: [Packet], found: Packet) -> Verdict {
-  freshness.verdict_for(last_position(accepted, found.probe), position_of(found))
+pub spec fn verdict_after(known: State, accepted: [Packet], found: Packet) -> Verdict {
+  freshness.verdict_for(last_packet(known, accepted, found.probe)?.position, position_of(found))
 }
 
-pub spec fn accepted(pieces: [Piece]) -> [Packet] {
+pub spec fn accepted(known: State, pieces: [Piece]) -> [Packet] {
   piece = pieces.last() else return []
-  earlier = accepted(pieces[..pieces.size - 1])
-  if piece is :packet(_, found) and verdict_after(earlier, found) is not :stale(_, _) {
+  earlier = accepted(known, pieces[..pieces.size - 1])
+  if piece is :packet(_, found) and verdict_after(known, earlier, found) is not :stale(_, _) {
     earlier + [found]
   } else {
     earlier
@@ -37,12 +38,12 @@ pub spec fn accepted(pieces: [Piece]) -> [Packet] {
 }
 
 // The damage, the rejected packets, the restarts and the gaps, in the capture's order.
-pub spec fn notices(pieces: [Piece]) -> [Notice] {
+pub spec fn notices(known: State, pieces: [Piece]) -> [Notice] {
   piece = pieces.last() else return []
   earlier = pieces[..pieces.size - 1]
-  notices(earlier) + match piece {
+  notices(known, earlier) + match piece {
     :damage(span) => [Notice.damage(span)]
-    :packet(offset, found) => match verdict_after(accepted(earlier), found) {
+    :packet(offset, found) => match verdict_after(known, accepted(known, earlier), found) {
       :stale(staleness, last) => [Notice.rejected(offset, found, staleness, last)]
       :restarted => [Notice.restarted(offset, found)]
       :fresh(missing, last) if missing > 0 => [Notice.gap(offset, found, missing, last)]
@@ -73,27 +74,27 @@ pub spec fn uncalibrated(found: Packet, end: Int, calibrations: Table) -> Int {
 // The rest of this file checks those definitions against the harm that they must prevent.
 
 // Whatever gives a reading was really in the capture, undamaged.
-pub proof fn accepted_packets_are_intact(bytes: [u8]) {
-  claim every found in accepted(capture.pieces_of(bytes)) {
+pub proof fn accepted_packets_are_intact(known: State, bytes: [u8]) {
+  claim every found in accepted(known, capture.pieces_of(bytes)) {
     any offset: Size {
       capture.has_packet_at(bytes, offset) and found.is_read_from(bytes[offset..offset + 40])
     }
   }
 
   capture.packets_are_the_intact_ones(bytes)
-  accepted_are_among(capture.pieces_of(bytes))
+  accepted_are_among(known, capture.pieces_of(bytes))
 }
 
 // No piece is dropped in silence.
-pub proof fn each_piece_is_accepted_or_told(pieces: [Piece]) {
-  claim accepted(pieces).size
-      + notices(pieces).count(told => told is :damage(_) | :rejected(_, _, _, _))
+pub proof fn each_piece_is_accepted_or_told(known: State, pieces: [Piece]) {
+  claim accepted(known, pieces).size
+      + notices(known, pieces).count(told => told is :damage(_) | :rejected(_, _, _, _))
     == pieces.size
 }
 
 // A restarted probe is heard at once, and nothing from before its restart is heard afterward.
-pub proof fn restart_is_final(earlier: [Piece], next: Packet) {
-  spec is_accepted = verdict_after(accepted(earlier), next) is not :stale(_, _)
+pub proof fn restart_is_final(known: State, earlier: [Piece], next: Packet) {
+  spec is_accepted = verdict_after(known, accepted(known, earlier), next) is not :stale(_, _)
   spec heard = earlier.filter_map(
     piece => if piece is :packet(_, found) and found.probe == next.probe {
       found.boot
@@ -101,33 +102,46 @@ pub proof fn restart_is_final(earlier: [Piece], next: Packet) {
       none
     }
   )
-  claim if heard.all(boot => boot < next.boot) { is_accepted }
+  spec listed = known.get(next.probe)?.position
+  claim if heard.all(boot => boot < next.boot)
+      and (listed is not some(last) or last.boot < next.boot) {
+    is_accepted
+  }
+
+  claim if listed is some(last) and last.boot > next.boot { not is_accepted }
   claim if heard.any(boot => boot > next.boot) { not is_accepted }
 
-  last_has_the_highest_boot(earlier, next.probe)
+  last_has_the_highest_boot(known, earlier, next.probe)
 }
 
 // Taking out a rejected packet, or damage, changes nothing about what's accepted after it.
-pub proof fn rejected_piece_changes_nothing(before: [Piece], piece: Piece, after: [Piece]) {
-  require piece is not :packet(_, found) or verdict_after(accepted(before), found) is :stale(_, _)
+pub proof fn rejected_piece_changes_nothing(
+  known: State,
+  before: [Piece],
+  piece: Piece,
+  after: [Piece],
+) {
+  require piece is not :packet(_, found)
+    or verdict_after(known, accepted(known, before), found) is :stale(_, _)
   decreases after.size
-  claim accepted(before + [piece] + after) == accepted(before + after)
+  claim accepted(known, before + [piece] + after) == accepted(known, before + after)
 
   if after.size > 0 {
-    rejected_piece_changes_nothing(before, piece, after[..after.size - 1])
+    rejected_piece_changes_nothing(known, before, piece, after[..after.size - 1])
   }
 }
 
 // A probe has the same packets accepted as it would if it were alone in the capture.
-pub proof fn other_probes_change_nothing(pieces: [Piece], probe: u32) {
+pub proof fn other_probes_change_nothing(known: State, pieces: [Piece], probe: u32) {
   spec own = pieces.filter(piece => piece is :packet(_, found) and found.probe == probe)
 
   decreases pieces.size
 
-  claim accepted(own) == accepted(pieces).filter(found => found.probe == probe)
-  claim last_position(accepted(own), probe) == last_position(accepted(pieces), probe)
+  claim accepted(known, own) == accepted(known, pieces).filter(found => found.probe == probe)
+  claim last_packet(known, accepted(known, own), probe)
+    == last_packet(known, accepted(known, pieces), probe)
 
   if pieces.size > 0 {
-    other_probes_change_nothing(pieces[..pieces.size - 1], probe)
+    other_probes_change_nothing(known, pieces[..pieces.size - 1], probe)
   }
 }

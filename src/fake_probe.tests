@@ -1,5 +1,6 @@
 // Makes packets for the tests, as a probe would.
 import crc
+import ./freshness { LastPacket, Position }
 import ./packet { Packet }
 
 // A Packet whose time fits in the layout, so that tests can generate one.
@@ -18,6 +19,13 @@ pub fn Sample.packet(self) -> Packet {
     sequence: @sequence,
     measured_at: Moment.from_seconds(@seconds),
     counts: @counts,
+  }
+}
+
+pub fn Sample.remembered(self) -> LastPacket {
+  LastPacket {
+    position: Position { boot: @boot, sequence: @sequence },
+    measured_at: Moment.from_seconds(@seconds),
   }
 }
 

@@ -7,6 +7,12 @@ const half_range = 1 << 31
 // Where a packet comes in its probe's life.
 pub data Position { boot: u32, sequence: u32 }
 
+// What's remembered of a probe's last accepted packet. Its time plays no part in a verdict.
+pub data LastPacket { position: Position, measured_at: Moment }
+
+// Each known probe's last accepted packet, which is all that carries over between captures.
+pub type State = Map<u32, LastPacket>
+
 // A packet that's exactly half the range away is ambiguous, since it's as far behind as ahead.
 pub type Staleness = repeat | straggler | ambiguous | before_restart
 
@@ -76,33 +82,38 @@ pub proof fn never_both_fresh(a: Position, b: Position) {
   claim judge(a, b) is :stale(_, _) or judge(b, a) is :stale(_, _)
 }
 
-pub type Tracker { last_accepted: Map<u32, Position> = Map() }
+pub type Tracker { pub readonly last_accepted: State }
   // A probe never goes back to an earlier boot.
   claim every method {
     every probe, last in old @last_accepted {
-      @last_accepted.get(probe) is some(now) and now.boot >= last.boot
+      @last_accepted.get(probe) is some(now) and now.position.boot >= last.position.boot
     }
   }
 
-pub spec fn Tracker.last_position(self, probe: u32) -> Position? { @last_accepted.get(probe) }
+pub fn Tracker.new(take known: State) -> Tracker {
+  claim identical(result.last_accepted, old known)
 
-pub fn Tracker.new() -> Tracker {
-  claim result.last_accepted.is_empty()
-
-  Tracker {}
+  Tracker { last_accepted: known }
 }
 
 // Judges a packet, and remembers it if it's accepted.
-pub fn Tracker.admit(edit self, probe: u32, position: Position) -> Verdict {
+pub fn Tracker.admit(edit self, probe: u32, position: Position, measured_at: Moment) -> Verdict {
   spec before = (old @last_accepted).get(probe)
-  claim result == verdict_for(before, position)
-  claim (result is not :stale(_, _)) == (before is not some(last) or follows(last, position))
-  claim @last_accepted.get(probe) == if result is :stale(_, _) { before } else { some(position) }
+  claim result == verdict_for(before?.position, position)
+  claim (result is not :stale(_, _))
+    == (before is not some(last) or follows(last.position, position))
+  claim @last_accepted.get(probe)
+    == if result is :stale(_, _) { before } else { some(LastPacket { position, measured_at }) }
   claim every other: u32 {
     other == probe or @last_accepted.get(other) == (old @last_accepted).get(other)
   }
 
-  verdict = if @last_accepted.get(probe) is some(last) { judge(last, position) } else { :first }
-  if verdict is not :stale(_, _) { @last_accepted[probe] = position }
+  verdict = if @last_accepted.get(probe) is some(last) {
+    judge(last.position, position)
+  } else {
+    :first
+  }
+
+  if verdict is not :stale(_, _) { @last_accepted[probe] = LastPacket { position, measured_at } }
   verdict
 }

@@ -1,3 +1,5 @@
+const noon = Moment.from_seconds(1_772_366_400)
+
 fn at(sequence: u32, boot: u32 = 1) -> Position { Position { boot, sequence } }
 
 test "the edges of half the range, from either side of a rollover" {
@@ -12,20 +14,20 @@ test "the edges of half the range, from either side of a rollover" {
 }
 
 test "a restart is heard at once, and stragglers from before it aren't" {
-  var tracker = Tracker.new()
-  expect tracker.admit(7, at(500)) == :first
+  var tracker = Tracker.new(Map())
+  expect tracker.admit(7, at(500), noon) == :first
 
   // The first packets after the restart were lost.
-  expect tracker.admit(7, at(3, boot: 2)) == :restarted
-  expect tracker.admit(7, at(501)) == :stale(:before_restart, at(3, boot: 2))
-  expect tracker.admit(7, at(3, boot: 2)) == :stale(:repeat, at(3, boot: 2))
-  expect tracker.admit(7, at(4, boot: 2)) == :fresh(0, at(3, boot: 2))
+  expect tracker.admit(7, at(3, boot: 2), noon) == :restarted
+  expect tracker.admit(7, at(501), noon) == :stale(:before_restart, at(3, boot: 2))
+  expect tracker.admit(7, at(3, boot: 2), noon) == :stale(:repeat, at(3, boot: 2))
+  expect tracker.admit(7, at(4, boot: 2), noon) == :fresh(0, at(3, boot: 2))
 }
 
 test "going back to zero isn't a restart by itself" {
-  var tracker = Tracker.new()
-  expect tracker.admit(7, at(500)) == :first
-  expect tracker.admit(7, at(0)) == :stale(:straggler, at(500))
+  var tracker = Tracker.new(Map())
+  expect tracker.admit(7, at(500), noon) == :first
+  expect tracker.admit(7, at(0), noon) == :stale(:straggler, at(500))
 }
 
 type Few = Int where 0 <= it <= 2
@@ -33,14 +35,14 @@ data Sent { probe: Few, boot: Few, count: u8 }
 
 // The model knows the order in which packets were really sent, and nothing about rolling over.
 test "a packet is accepted if it was sent after all that arrived before it" (arrivals: List<Sent>) {
-  var tracker = Tracker.new()
+  var tracker = Tracker.new(Map())
   for index, sent in arrivals {
     is_newest = arrivals[..index].all(earlier => {
       earlier.probe != sent.probe or (earlier.boot, earlier.count) < (sent.boot, sent.count)
     })
 
     // The counter rolls over at the fourth packet.
-    verdict = tracker.admit(u32(sent.probe), at(u32(sent.count) -% 3, boot: u32(sent.boot)))
+    verdict = tracker.admit(u32(sent.probe), at(u32(sent.count) -% 3, boot: u32(sent.boot)), noon)
     expect (verdict is not :stale(_, _)) == is_newest
   }
 }

@@ -38,18 +38,18 @@ fn read_table(file: cli.File) -> Table {
 fn run(options: Options) -> report.Tally {
   // Nothing is printed until the whole table has loaded, and it's that table that's used.
   claim before io.with_stdout { calibration_file.parse returned _ }
-  claim before report.decode(_, used, _, _) {
+  claim before report.decode(_, used, _, _, _) {
     any calibration_file.parse(_) returned loaded { identical(used, loaded) }
   }
 
   // All that was read of the capture is decoded, and only once.
-  claim before report.decode(decoded, _, _, _) {
+  claim before report.decode(decoded, _, _, _, _) {
     last io.Reader.read_all returned bytes and decoded == bytes
   }
 
   claim report.decode.calls.size <= 1
   claim if succeeds {
-    any report.decode returned counted { result == counted }
+    any report.decode returned outcome { result == outcome.tally }
   }
 
   calibrations = read_table(options.calibration)
@@ -79,11 +79,11 @@ fn print_report<E>(
   claim if succeeds { result.1 == (Stderr.write never returned :failed(_)) }
 
   var is_all_told = true
-  tally = report.decode(capture, calibrations, write, notice => {
+  outcome = report.decode(capture, calibrations, Map(), write, notice => {
     if not print_notice(notice) { is_all_told = false }
   })
 
-  (tally, is_all_told)
+  (outcome.tally, is_all_told)
 }
 
 // io.print_error would ignore a failed write. A notice holds no outside text, so needs no escaping.

@@ -4,7 +4,7 @@ import time
 import ./calibration { Calibration, Sensor, Table }
 import ./capture { Piece }
 import ./expected
-import ./freshness { Position, Tracker }
+import ./freshness { Position, State, Tracker }
 import ./notice { Notice }
 import ./packet { Channel, Packet }
 
@@ -19,8 +19,8 @@ pub data Tally {
 }
 
 // Whether these are the true counts for some pieces.
-spec fn Tally.is_for(self, pieces: [Piece], calibrations: Table) -> Bool {
-  accepted = expected.accepted(pieces)
+spec fn Tally.is_for(self, known: State, pieces: [Piece], calibrations: Table) -> Bool {
+  accepted = expected.accepted(known, pieces)
   @accepted == accepted.size
     and @rejected == pieces.count(piece => piece is :packet(_, _)) - accepted.size
     and @damaged_bytes == expected.damaged_bytes(pieces)
@@ -36,16 +36,19 @@ pub fn Tally.summary(self) -> Text {
     + "{@readings.with_noun("reading", "readings")}, {@uncalibrated.with_commas()} uncalibrated"
 }
 
+pub data Outcome { tally: Tally, state: State }
+
 // Passes the lines of a CSV file to `write`, and a sentence to `notify` for each stretch of damage,
 // rejected packet, restart and gap. Both come in the capture's order.
 pub fn decode<E>(
   bytes: [u8],
   calibrations: Table,
+  known: State,
   write: fn([u8]) fails E,
   notify: fn(Str),
-) -> Tally {
+) -> Outcome {
   spec pieces = capture.pieces_of(bytes)
-  spec accepted = expected.accepted(pieces)
+  spec accepted = expected.accepted(known, pieces)
 
   // Each accepted packet has its rows written once, in order, and no other packet does.
   claim before write_rows(found, table_used, _, _) {
@@ -56,27 +59,35 @@ pub fn decode<E>(
   claim never uses write_row except [write_rows]
 
   // Each stretch of damage, rejection, restart and gap is told once, in order, and nothing else is.
-  claim before tell(told, _) { expected.notices(pieces).get(tell.calls.size) == told }
-  claim if succeeds { tell.calls.size == expected.notices(pieces).size }
+  claim before tell(told, _) { expected.notices(known, pieces).get(tell.calls.size) == told }
+  claim if succeeds { tell.calls.size == expected.notices(known, pieces).size }
 
-  claim if succeeds { result.is_for(pieces, calibrations) }
+  claim if succeeds { result.tally.is_for(known, pieces, calibrations) }
 
   // A capture is never called clean if anything in it was left out.
-  claim if succeeds { result.is_clean() == (accepted.size == pieces.size) }
+  claim if succeeds { result.tally.is_clean() == (accepted.size == pieces.size) }
 
-  var tracker = Tracker.new(), tally = Tally {}
+  // Each probe ends at its last accepted packet, or where it began if it had none.
+  claim if succeeds {
+    every probe: u32 {
+      result.state.get(probe) == expected.last_packet(known, accepted, probe)
+    }
+  }
+
+  var tracker = Tracker.new(known), tally = Tally {}
   spec var done: [Piece] = []
   proof capture.pieces_cover_the_capture(bytes)
   write(header)
   for piece in capture.pieces(bytes) {
     invariant pieces == done + _rest.remaining()
     invariant every probe: u32 {
-      tracker.last_position(probe) == expected.last_position(expected.accepted(done), probe)
+      tracker.last_accepted.get(probe)
+        == expected.last_packet(known, expected.accepted(known, done), probe)
     }
 
-    invariant write_rows.calls.size == expected.accepted(done).size
-    invariant tell.calls.size == expected.notices(done).size
-    invariant tally.is_for(done, calibrations)
+    invariant write_rows.calls.size == expected.accepted(known, done).size
+    invariant tell.calls.size == expected.notices(known, done).size
+    invariant tally.is_for(known, done, calibrations)
     invariant tally.rejected >= 0 and tally.damaged_bytes >= 0 and tally.accepted <= done.size
     invariant tally.is_clean() == (tally.accepted == done.size)
 
@@ -84,16 +95,15 @@ pub fn decode<E>(
     spec done = done + [piece]
     prove done[..done.size - 1] == earlier
     prove pieces == done + pieces[done.size..]
-    proof expected.lists_only_grow(done, pieces[done.size..])
+    proof expected.lists_only_grow(known, done, pieces[done.size..])
     match piece {
       :damage(span) => {
         tally.damaged_bytes += span.end - span.start
         tell(:damage(span), notify)
       }
       :packet(offset, found) => {
-        verdict =
-          tracker.admit(found.probe, Position { boot: found.boot, sequence: found.sequence })
-        match verdict {
+        position = Position { boot: found.boot, sequence: found.sequence }
+        match tracker.admit(found.probe, position, found.measured_at) {
           :stale(staleness, last) => {
             tally.rejected += 1
             tell(:rejected(offset, found, staleness, last), notify)
@@ -110,7 +120,7 @@ pub fn decode<E>(
     }
   }
 
-  tally
+  Outcome { tally, state: tracker.last_accepted }
 }
 
 fn write_rows<E>(found: Packet, calibrations: Table, write: fn([u8]) fails E, edit tally: Tally) {

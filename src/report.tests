@@ -1,7 +1,7 @@
 import ./calibration_file
 import ./fake_probe { Sample }
 
-data Output { rows: List<Text>, notices: List<Text>, tally: Tally }
+data Output { rows: List<Text>, notices: List<Text>, tally: Tally, state: State }
 
 const table_text = """
   probe,channel,effective,offset,scale
@@ -10,17 +10,18 @@ const table_text = """
   7,7,2026-03-02,0.5,2
   """
 
-fn output_of(bytes: [u8]) -> Output {
+fn output_of(bytes: [u8], known: State = Map()) -> Output {
   var text = "", notices = List<Text>()
-  tally = decode(
+  Outcome { tally, state } = decode(
     bytes,
     calibration_file.parse(table_text),
+    known,
     written => text.add(written.utf8() else panic("the output is text")),
     notice => notices.push(notice),
   )
 
   expect text.starts_with(header)
-  Output { rows: text.trim_prefix(header).lines().map(line => Text(line)), notices, tally }
+  Output { rows: text.trim_prefix(header).lines().map(line => Text(line)), notices, tally, state }
 }
 
 fn capture_of(samples: [Sample]) -> List<u8> { samples.flat_map(sample => sample.bytes()) }
@@ -104,4 +105,61 @@ test "a capture with a damaged packet reads as it would without that packet" {
     "byte 80: probe 7, boot 1, sequence 2: accepted: 1 packet missing after sequence 0",
   ]
   expect output.tally == Tally { accepted: 2, damaged_bytes: 40, readings: 2 }
+}
+
+fn state_of(samples: [Sample]) -> State {
+  Map.of(samples, sample => (sample.probe, sample.remembered()))
+}
+
+test "a known probe is judged as if its last packet had come earlier in the capture" {
+  known = state_of([Sample { sequence: 0xffff_fffe }, Sample { probe: 8 }])
+  output = output_of(
+    capture_of([
+      Sample { sequence: 0xffff_fffe },
+      Sample { sequence: 1 },
+      Sample { probe: 8, boot: 0 },
+      Sample { probe: 8, boot: 2 },
+    ]),
+    known,
+  )
+
+  expect output.notices == [
+    "byte 0: probe 7, boot 1, sequence 4294967294: rejected: "
+      + "repeat of the last accepted sequence number",
+    "byte 40: probe 7, boot 1, sequence 1: accepted: 2 packets missing after sequence 4294967294",
+    "byte 80: probe 8, boot 0, sequence 0: rejected: straggler from before the restart to boot 1",
+    "byte 120: probe 8, boot 2, sequence 0: accepted: the probe has restarted",
+  ]
+}
+
+test "the last accepted packet is remembered, whatever its time and channels" {
+  last = Sample { sequence: 1, seconds: 0, counts: [none; 8] }
+  var bytes = capture_of([Sample {}, last, Sample { sequence: 1 }, Sample { sequence: 2 }])
+  bytes[3 * packet.size + 20] ^= 1
+  expect output_of(bytes).state == state_of([last])
+}
+
+type Few = Int where 0 <= it <= 3
+data Sent { probe: Few, boot: Few, quarters: Few, steps: Few, seconds: u32, is_cut_after: Bool }
+
+// The sequence numbers cluster around each quarter of the range, to give every kind of verdict.
+fn Sent.sample(self) -> Sample {
+  sequence = u32.wrap((@quarters << 30) + @steps - 2)
+  Sample { probe: u32(@probe) + 7, boot: u32(@boot), sequence, seconds: @seconds }
+}
+
+test "a capture in parts gives the same rows and state as the whole" (arrivals: List<Sent>) {
+  var rows = List<Text>(), state: State = Map(), part = List<Sample>()
+  for index, sent in arrivals {
+    part.push(sent.sample())
+    if sent.is_cut_after or index == arrivals.size - 1 {
+      output = output_of(capture_of(part), state)
+      rows += output.rows
+      state = output.state
+      part.clear()
+    }
+  }
+
+  whole = output_of(capture_of(arrivals.map(sent => sent.sample())))
+  expect rows == whole.rows and state == whole.state
 }

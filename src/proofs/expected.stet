@@ -1,12 +1,12 @@
 // The inductions behind the claims of expected.stet and report.stet.
 part of expected
 
-pub proof fn lists_only_grow(done: [Piece], rest: [Piece]) {
+pub proof fn lists_only_grow(known: State, done: [Piece], rest: [Piece]) {
   decreases rest.size
-  claim accepted(done).is_prefix_of(accepted(done + rest))
-  claim notices(done).is_prefix_of(notices(done + rest))
+  claim accepted(known, done).is_prefix_of(accepted(known, done + rest))
+  claim notices(known, done).is_prefix_of(notices(known, done + rest))
 
-  if rest.size > 0 { lists_only_grow(done, rest[..rest.size - 1]) }
+  if rest.size > 0 { lists_only_grow(known, done, rest[..rest.size - 1]) }
 }
 
 pub proof fn measured_channel_is_next(found: Packet, channel: Int, end: Int) {
@@ -17,17 +17,18 @@ pub proof fn measured_channel_is_next(found: Packet, channel: Int, end: Int) {
   if channel + 1 < end { measured_channel_is_next(found, channel, end - 1) }
 }
 
-proof fn accepted_are_among(pieces: [Piece]) {
+proof fn accepted_are_among(known: State, pieces: [Piece]) {
   decreases pieces.size
-  claim every each in accepted(pieces) {
+  claim every each in accepted(known, pieces) {
     any piece in pieces { piece is :packet(_, found) and found == each }
   }
 
-  if pieces.size > 0 { accepted_are_among(pieces[..pieces.size - 1]) }
+  if pieces.size > 0 { accepted_are_among(known, pieces[..pieces.size - 1]) }
 }
 
-proof fn last_has_the_highest_boot(pieces: [Piece], probe: u32) {
-  spec last = last_position(accepted(pieces), probe)
+proof fn last_has_the_highest_boot(known: State, pieces: [Piece], probe: u32) {
+  spec last = last_packet(known, accepted(known, pieces), probe)?.position
+  spec listed = known.get(probe)?.position
 
   decreases pieces.size
 
@@ -37,11 +38,14 @@ proof fn last_has_the_highest_boot(pieces: [Piece], probe: u32) {
     }
   }
 
-  claim if last is some(position) {
+  claim if listed is some(start) { last is some(position) and position.boot >= start.boot }
+  claim if last is some(position) and last != listed {
     any piece in pieces {
       piece is :packet(_, found) and found.probe == probe and found.boot == position.boot
     }
   }
 
-  if pieces.size > 0 { last_has_the_highest_boot(pieces[..pieces.size - 1], probe) }
+  if pieces.size > 0 {
+    last_has_the_highest_boot(known, pieces[..pieces.size - 1], probe)
+  }
 }
