@@ -1,6 +1,6 @@
 // Makes packets for the tests, as a probe would.
 import crc
-import ./freshness { LastPacket, Position }
+import ./freshness { LastPacket, Position, State }
 import ./packet { Packet }
 
 // A Packet whose time fits in the layout, so that tests can generate one.
@@ -22,7 +22,11 @@ pub fn Sample.packet(self) -> Packet {
   }
 }
 
-pub fn Sample.remembered(self) -> LastPacket {
+pub fn state_of(samples: [Sample]) -> State {
+  Map.of(samples, sample => (sample.probe, sample.remembered()))
+}
+
+fn Sample.remembered(self) -> LastPacket {
   LastPacket {
     position: Position { boot: @boot, sequence: @sequence },
     measured_at: Moment.from_seconds(@seconds),

@@ -1,5 +1,5 @@
 import ./calibration_file
-import ./fake_probe { Sample }
+import ./fake_probe { Sample, state_of }
 
 data Output { rows: List<Text>, notices: List<Text>, tally: Tally, state: State }
 
@@ -105,10 +105,6 @@ test "a capture with a damaged packet reads as it would without that packet" {
     "byte 80: probe 7, boot 1, sequence 2: accepted: 1 packet missing after sequence 0",
   ]
   expect output.tally == Tally { accepted: 2, damaged_bytes: 40, readings: 2 }
-}
-
-fn state_of(samples: [Sample]) -> State {
-  Map.of(samples, sample => (sample.probe, sample.remembered()))
 }
 
 test "a known probe is judged as if its last packet had come earlier in the capture" {

@@ -1,0 +1,80 @@
+// The text of the state file, which carries each probe on from one capture to the next. One bad row
+// refuses the whole file, since skipping it would quietly let that probe's readings in twice.
+
+import time
+import ./freshness { LastPacket, Position, State }
+
+const header = "probe,boot,sequence,time"
+
+pub table Column | expected: LogLine {
+  probe          | "a whole number from 0 to 4294967295"
+  boot           | "a whole number from 0 to 4294967295"
+  sequence       | "a whole number from 0 to 4294967295"
+  time           | "written like 2026-03-01T23:50:00Z, from 1970 to 2106-02-07T06:28:15Z"
+}
+
+pub type Problem =
+  | empty
+  | wrong_header(line: Size)
+  | wrong_cell_count(line: Size)
+  | bad_cell(line: Size, Column)
+  | duplicate(line: Size)
+
+Problem is Shown {
+  fn text(self) -> LogLine {
+    match self {
+      :empty => "the file is empty"
+      :wrong_header(line) => "line {line}: the header must be probe,boot,sequence,time"
+      :wrong_cell_count(line) => "line {line}: a row must have 4 cells"
+      :bad_cell(line, column) => "line {line}: {column.name} must be {column.expected}"
+      :duplicate(line) => "line {line}: an earlier row has the same probe"
+    }
+  }
+}
+
+pub fn format(state: State) -> Text {
+  var text = "{header}\n"
+  for probe in state.keys().sorted() { text.add(row(probe, state[probe])) }
+  text
+}
+
+fn row(probe: u32, last: LastPacket) -> Text {
+  "{probe},{last.position.boot},{last.position.sequence},{time.Timestamp.of(last.measured_at)}\n"
+}
+
+// No cell can need quotes, so each line is a row, and a stray quote can't hide one.
+pub fn parse(text: Str) -> State {
+  lines = text.lines()
+  header_at = lines.find_where(line => not line.is_empty()) else fail Problem.empty
+  if lines[header_at] != header { fail Problem.wrong_header(header_at + 1) }
+
+  var state: State = Map()
+  for at in header_at + 1..lines.size {
+    if lines[at].is_empty() { continue }
+    (probe, last) = parse_row(lines[at], at + 1)
+    if state.has(probe) { fail Problem.duplicate(at + 1) }
+    state[probe] = last
+  }
+
+  state
+}
+
+fn parse_row(text: Str, line: Size) -> (u32, LastPacket) {
+  cells = text.split(',').list()
+  if cells.size != 4 { fail Problem.wrong_cell_count(line) }
+
+  probe = parse_number(cells[0]) else fail Problem.bad_cell(line, :probe)
+  boot = parse_number(cells[1]) else fail Problem.bad_cell(line, :boot)
+  sequence = parse_number(cells[2]) else fail Problem.bad_cell(line, :sequence)
+  measured_at = parse_time(cells[3]) else fail Problem.bad_cell(line, :time)
+  (probe, LastPacket { position: Position { boot, sequence }, measured_at })
+}
+
+fn parse_number(cell: Str) -> u32? { u32.of(try cell.parse_digits(10)) }
+
+// Takes only a time that a packet could hold, written just as `row` would write it.
+fn parse_time(cell: Str) -> Moment? {
+  parsed = try time.parse(cell)
+  moment = Moment.from_seconds(try u32.of(parsed.seconds()))
+  if cell == "{time.Timestamp.of(moment)}" { moment } else { none }
+}
