@@ -1,23 +1,27 @@
-// gasprobe CAPTURE --calibration TABLE
+// gasprobe CAPTURE --calibration TABLE [--state FILE]
 //
 // Prints a capture's readings as CSV on standard output. Notices and a summary go to standard
 // error.
 import cli
+import file_details
 import io
 import system
 import ./calibration { Table }
 import ./calibration_file
-import ./report
+import ./freshness { State }
+import ./report { Outcome }
+import ./state_file
 
 // Decodes a capture of gas probe packets (- for standard input) into calibrated readings, as CSV.
 // Exits with 1 if it skipped damage or rejected a packet, and with 2 if it couldn't use its input.
 data Options {
   capture: cli.FileOrDash,
   calibration: cli.File,  // a CSV file with the columns probe, channel, effective, offset and scale
+  state: cli.File?,  // a file that carries each probe's last accepted packet on to the next run
 }
 
 Options is cli.Cli {
-  capture as "CAPTURE", calibration as "-c --calibration TABLE"
+  capture as "CAPTURE", calibration as "-c --calibration TABLE", state as "--state FILE"
 }
 
 // The ways that a run can fail. Each one holds the message for the user.
@@ -33,6 +37,25 @@ fn read_table(file: cli.File) -> Table {
   // A spreadsheet may save a column of notes in another encoding. A cell that matters can't be
   // misread this way, since a replacement character is part of no number or date.
   calibration_file.parse(bytes.utf8_lossy()) catch e { fail Failure.bad_input("{file}: {e}") }
+}
+
+// Returns none if the file has yet to be made.
+fn read_state(path: Path) -> State? {
+  bytes = io.read(path) catch e {
+    if e.reason is not :missing { fail Failure.bad_input("{e}") }
+    check_folder_of(path)
+    return none
+  }
+
+  state_file.parse(bytes.utf8_lossy()) catch e { fail Failure.bad_input("{path}: {e}") }
+}
+
+// Opens the folder that a save would write in. io.exists would be denied, since the limits list
+// only the file.
+fn check_folder_of(path: Path) {
+  file_details.with_parent(file_details.resolve_link(path), (_, _) => {}) catch e {
+    fail Failure.bad_input("{path}: can't open its folder: {e.reason}")
+  }
 }
 
 fn run(options: Options) -> report.Tally {
@@ -53,37 +76,52 @@ fn run(options: Options) -> report.Tally {
   }
 
   calibrations = read_table(options.calibration)
+  saved = if options.state is some(file) { read_state(file.path()) } else { none }
   capture = io.reader_or_stdin(options.capture.path()).read_all() catch e {
     fail Failure.bad_input("{e}")
   }
 
   // A lost notice fails the run only at its end, so that it costs no readings.
-  var tally = report.Tally {}, is_all_told = true
+  var outcome = Outcome { tally: report.Tally {}, state: Map() }, is_all_told = true
+  if options.state is not none and saved is none {
+    is_all_told = print_notice("starting a new state file")
+  }
+
+  known = saved else Map()
   io.with_stdout(write => {
-    (tally, is_all_told) = print_report(capture, calibrations, write)
+    outcome = print_report(capture, calibrations, known, write, edit is_all_told)
   }) catch e {
     fail Failure.write_failed("the output is incomplete: {e.text()}")
   }
 
-  if not print_notice(tally.summary()) { is_all_told = false }
+  if not print_notice(outcome.tally.summary()) { is_all_told = false }
   if not is_all_told { fail Failure.write_failed("the notices are incomplete") }
-  tally
+
+  // This has to come last, or a packet could be remembered whose readings were lost.
+  if options.state is some(file) {
+    io.save(file.path(), state_file.format(outcome.state)) catch e {
+      fail Failure.write_failed("the state couldn't be saved: {e}")
+    }
+  }
+
+  outcome.tally
 }
 
-// Also returns whether every notice was written.
+// Clears `is_all_told` if a notice couldn't be written.
 fn print_report<E>(
   capture: [u8],
   calibrations: Table,
+  known: State,
   write: fn([u8]) fails E,
-) -> (report.Tally, Bool) {
-  claim if succeeds { result.1 == (Stderr.write never returned :failed(_)) }
+  edit is_all_told: Bool,
+) -> Outcome {
+  claim if succeeds {
+    is_all_told == (old is_all_told and Stderr.write never returned :failed(_))
+  }
 
-  var is_all_told = true
-  outcome = report.decode(capture, calibrations, Map(), write, notice => {
+  report.decode(capture, calibrations, known, write, notice => {
     if not print_notice(notice) { is_all_told = false }
   })
-
-  (outcome.tally, is_all_told)
 }
 
 // io.print_error would ignore a failed write. A notice holds no outside text, so needs no escaping.

@@ -1,5 +1,5 @@
 // These tests run the real main on a simulated machine.
-import server/scenarios { CommandResult, run_command, start_command, write_file }
+import server/scenarios { CommandResult, read_file, run_command, start_command, write_file }
 import ./fake_probe { Sample }
 
 const columns = "probe,channel,effective,offset,scale"
@@ -99,5 +99,98 @@ test "a reader that goes away ends the tool with 141" with scenarios {
     process = start_command("capture -c table.csv")
     process.close_output()
     expect process.wait_for_exit(1m) == 141
+  })
+}
+
+const with_state = "capture -c table.csv --state state.csv"
+const state_header = "probe,boot,sequence,time\n"
+const earlier_state = "{state_header}7,1,4294967295,2026-03-01T11:00:00Z\n"
+const later_state = "{state_header}7,1,0,2026-03-01T12:00:00Z\n"
+
+test "a state file is started, and keeps a packet from being read twice" with scenarios {
+  with_capture(Sample {}.bytes(), () => {
+    expect run_command(with_state) == CommandResult {
+      stdout: "{header}{row}",
+      stderr: "starting a new state file\n"
+        + "1 packet accepted, 0 rejected, 0 damaged bytes skipped; 1 reading, 0 uncalibrated\n",
+    }
+
+    expect read_file("state.csv") == later_state
+
+    expect run_command(with_state) == CommandResult {
+      exit_code: 1,
+      stdout: header,
+      stderr: "byte 0: probe 7, boot 1, sequence 0: rejected: repeat of the last accepted sequence number\n"
+        + "0 packets accepted, 1 rejected, 0 damaged bytes skipped; 0 readings, 0 uncalibrated\n",
+    }
+
+    expect read_file("state.csv") == later_state
+  })
+}
+
+test "a run that exits with 1 makes the state file, even with no rows" with scenarios {
+  with_capture("x", () => {
+    result = run_command(with_state)
+    expect result.exit_code == 1 and result.stderr.starts_with("starting a new state file\nbyte 0")
+    expect read_file("state.csv") == state_header
+    expect run_command(with_state).stderr.starts_with("byte 0")
+  })
+}
+
+test "a state file that can't be used exits with 2, and prints no readings" with scenarios {
+  with_capture(Sample {}.bytes(), () => {
+    write_file("empty.csv", "")
+    write_file("bad.csv", "{earlier_state}8,1,0\n")
+    write_file("folder/other", "")
+    for (path, message) in [
+      ("empty.csv", "empty.csv: the file is empty"),
+      ("bad.csv", "bad.csv: line 3: a row must have 4 cells"),
+      ("capture", "capture: line 1: the header must be probe,boot,sequence,time"),
+      ("folder", `"folder": it's a folder`),
+      ("x/state.csv", "x/state.csv: can't open its folder: no such file or folder"),
+    ] {
+      expect run_command("capture -c table.csv --state {path}")
+        == CommandResult { exit_code: 2, stderr: "gasprobe: {message}\n" }
+    }
+
+    expect read_file("bad.csv") == "{earlier_state}8,1,0\n"
+  })
+}
+
+test "a run that's refused or loses its reader leaves the state as it was" with scenarios {
+  with_capture(Sample {}.bytes(), () => {
+    if each(false, true) { write_file("state.csv", earlier_state) }
+    before = read_file("state.csv")
+    for arguments in ["x -c table.csv", "capture -c x"] {
+      expect run_command("{arguments} --state state.csv")
+        == CommandResult { exit_code: 2, stderr: "gasprobe: \"x\": no such file or folder\n" }
+    }
+
+    process = start_command(with_state)
+    process.close_output()
+    expect process.wait_for_exit(1m) == 141
+    expect read_file("state.csv") == before
+  })
+}
+
+test "a save that fails exits with 3, after the whole report" with scenarios {
+  with_capture(Sample {}.bytes(), () => {
+    write_file("state.csv", earlier_state)
+    scenarios.set_disk_fault(:full)
+    expect run_command(with_state) == CommandResult {
+      exit_code: 3,
+      stdout: "{header}{row}",
+      stderr: "1 packet accepted, 0 rejected, 0 damaged bytes skipped; 1 reading, 0 uncalibrated\n"
+        + "gasprobe: the state couldn't be saved: \"state.csv\": the disk is full\n",
+    }
+
+    expect read_file("state.csv") == earlier_state
+  })
+}
+
+test "no kill, power cut or disk fault leaves the state half written" with scenarios {
+  with_capture(Sample {}.bytes(), () => {
+    if each(false, true) { write_file("state.csv", earlier_state) }
+    scenarios.check_all_or_nothing(with_state)
   })
 }

@@ -44,7 +44,30 @@ if [ -w /dev/full ]; then
   # The readings are still written when the notices can't be.
   expect_exit 3 sh -c '"$PROGRAM" capture.bin -c calibration.csv 2> /dev/full'
   diff expected out
+
+  # Nothing is remembered if either stream was lost.
+  for loss in '> /dev/full' '2> /dev/full' '>&-' '2>&-'; do
+    expect_exit 3 sh -c '"$PROGRAM" capture.bin -c calibration.csv --state state.csv '"$loss"
+    test ! -e state.csv
+  done
 fi
+
+# A link's folder is the one that it leads to.
+ln -s kept/state.csv link.csv
+for state in kept/state.csv link.csv; do
+  expect_exit 2 "$PROGRAM" capture.bin -c calibration.csv --state "$state"
+  expect_text err "$state: can't open its folder"
+  test ! -s out
+done
+
+mkdir kept
+expect_exit 1 "$PROGRAM" capture.bin -c calibration.csv --state link.csv
+diff expected out
+diff - kept/state.csv <<'END'
+probe,boot,sequence,time
+101,5,0,2026-03-02T00:20:00Z
+102,1,77,2026-03-02T00:10:30Z
+END
 
 expect_exit 2 "$PROGRAM" missing -c calibration.csv
 expect_text err 'no such file or folder'
