@@ -52,6 +52,14 @@ pub spec fn notices(known: State, pieces: [Piece]) -> [Notice] {
   }
 }
 
+// The known probes that had nothing accepted, by ascending number.
+pub spec fn silences(known: State, accepted: [Packet]) -> [Notice] {
+  known.entry_list()
+    .sorted_by(entry => entry.key)
+    .filter(entry => accepted.all(found => found.probe != entry.key))
+    .map(entry => Notice.silent(entry.key, entry.value.measured_at))
+}
+
 pub spec fn damaged_bytes(pieces: [Piece]) -> Int {
   pieces.sum(piece => if piece is :damage(span) { span.end - span.start } else { 0 })
 }

@@ -121,10 +121,24 @@ test "a state file is started, and keeps a packet from being read twice" with sc
       exit_code: 1,
       stdout: header,
       stderr: "byte 0: probe 7, boot 1, sequence 0: rejected: repeat of the last accepted sequence number\n"
+        + "probe 7: silent: nothing accepted since 2026-03-01T12:00:00Z\n"
         + "0 packets accepted, 1 rejected, 0 damaged bytes skipped; 0 readings, 0 uncalibrated\n",
     }
 
     expect read_file("state.csv") == later_state
+  })
+}
+
+test "a silent probe keeps its row, and doesn't change the exit code" with scenarios {
+  with_capture([], () => {
+    write_file("state.csv", earlier_state)
+    expect run_command(with_state) == CommandResult {
+      stdout: header,
+      stderr: "probe 7: silent: nothing accepted since 2026-03-01T11:00:00Z\n"
+        + "0 packets accepted, 0 rejected, 0 damaged bytes skipped; 0 readings, 0 uncalibrated\n",
+    }
+
+    expect read_file("state.csv") == earlier_state
   })
 }
 

@@ -1,5 +1,6 @@
 // What the technician is told about, besides readings, and the words for it.
 
+import time
 import ./capture { Span }
 import ./freshness { Position, Staleness }
 import ./packet { Packet }
@@ -9,6 +10,7 @@ pub type Notice =
   | rejected(offset: Size, Packet, Staleness, last: Position)
   | restarted(offset: Size, Packet)
   | gap(offset: Size, Packet, missing: u32, last: Position)
+  | silent(probe: u32, since: Moment)
 
 pub fn Notice.text(self) -> Text {
   match self {
@@ -23,6 +25,8 @@ pub fn Notice.text(self) -> Text {
       packets = Int(missing).with_noun("packet", "packets")
       "{heading(offset, found)}: accepted: {packets} missing after sequence {last.sequence}"
     }
+    :silent(probe, since) =>
+      "probe {probe}: silent: nothing accepted since {time.Timestamp.of(since)}"
   }
 }
 

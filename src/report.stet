@@ -39,7 +39,8 @@ pub fn Tally.summary(self) -> Text {
 pub data Outcome { tally: Tally, state: State }
 
 // Passes the lines of a CSV file to `write`, and a sentence to `notify` for each stretch of damage,
-// rejected packet, restart and gap. Both come in the capture's order.
+// rejected packet, restart and gap. Both come in the capture's order. Then it names the silent
+// probes.
 pub fn decode<E>(
   bytes: [u8],
   calibrations: Table,
@@ -49,6 +50,7 @@ pub fn decode<E>(
 ) -> Outcome {
   spec pieces = capture.pieces_of(bytes)
   spec accepted = expected.accepted(known, pieces)
+  spec notices = expected.notices(known, pieces) + expected.silences(known, accepted)
 
   // Each accepted packet has its rows written once, in order, and no other packet does.
   claim before write_rows(found, table_used, _, _) {
@@ -58,9 +60,10 @@ pub fn decode<E>(
   claim if succeeds { write_rows.calls.size == accepted.size }
   claim never uses write_row except [write_rows]
 
-  // Each stretch of damage, rejection, restart and gap is told once, in order, and nothing else is.
-  claim before tell(told, _) { expected.notices(known, pieces).get(tell.calls.size) == told }
-  claim if succeeds { tell.calls.size == expected.notices(known, pieces).size }
+  // Each stretch of damage, rejection, restart, gap and silent probe is told once, in order, and
+  // nothing else is.
+  claim before tell(told, _) { notices.get(tell.calls.size) == told }
+  claim if succeeds { tell.calls.size == notices.size }
 
   claim if succeeds { result.tally.is_for(known, pieces, calibrations) }
 
@@ -75,6 +78,9 @@ pub fn decode<E>(
   }
 
   var tracker = Tracker.new(known), tally = Tally {}
+
+  // Comparing the state before and after wouldn't do, since a counter can come full circle.
+  var unheard = Set.of(known.keys())
   spec var done: [Piece] = []
   proof capture.pieces_cover_the_capture(bytes)
   write(header)
@@ -115,9 +121,15 @@ pub fn decode<E>(
         }
 
         tally.accepted += 1
+        unheard.swap_remove(found.probe)
         write_rows(found, calibrations, write, edit tally)
       }
     }
+  }
+
+  listed = known.entry_list().sorted_by(entry => entry.key)
+  for entry in listed.filter(entry => unheard.has(entry.key)) {
+    tell(:silent(entry.key, entry.value.measured_at), notify)
   }
 
   Outcome { tally, state: tracker.last_accepted }

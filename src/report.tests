@@ -135,6 +135,25 @@ test "the last accepted packet is remembered, whatever its time and channels" {
   expect output_of(bytes).state == state_of([last])
 }
 
+test "known probes with nothing accepted are named last, by number, and keep their state" {
+  quiet = [Sample { probe: 100 }, Sample { probe: 9, seconds: 0 }]
+  heard = Sample { sequence: 1, counts: [none; 8] }
+  output = output_of(capture_of([heard, Sample { probe: 9 }]), state_of(quiet[..] + [Sample {}]))
+  expect output.notices == [
+    "byte 40: probe 9, boot 1, sequence 0: rejected: repeat of the last accepted sequence number",
+    "probe 9: silent: nothing accepted since 1970-01-01T00:00:00Z",
+    "probe 100: silent: nothing accepted since 2026-03-01T12:00:00Z",
+  ]
+  expect output.state == state_of(quiet[..] + [heard])
+}
+
+test "a probe whose counter comes full circle isn't silent" {
+  known = state_of([Sample {}])
+  samples = [Sample { sequence: 0x6000_0000 }, Sample { sequence: 0xc000_0000 }, Sample {}]
+  output = output_of(capture_of(samples), known)
+  expect output.state == known and output.notices.all(told => told.contains("missing"))
+}
+
 type Few = Int where 0 <= it <= 3
 data Sent { probe: Few, boot: Few, quarters: Few, steps: Few, seconds: u32, is_cut_after: Bool }
 
