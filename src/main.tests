@@ -208,3 +208,70 @@ test "no kill, power cut or disk fault leaves the state half written" with scena
     scenarios.check_all_or_nothing(with_state)
   })
 }
+
+// A packet of channel 0, measured some minutes after 2026-05-22T07:00:00Z.
+fn sent(probe: u32, boot: u32, sequence: u32, minutes: u32, counts: u16) -> Sample {
+  var sample = Sample { probe, boot, sequence, seconds: 1_779_433_200 + 60 * minutes }
+  sample.counts[0] = counts
+  sample
+}
+
+// Writes a capture with a stray byte before each packet, and a table for probe 101.
+fn download(samples: [Sample]) {
+  write_file("table.csv", "{columns}\n101,0,2026-01-15,-0.5,0.001\n")
+  write_file("capture", samples.flat_map(sample => concat([[0xc2], sample.bytes()])))
+}
+
+fn expect_report(arguments: Str, rows: [Str], notice: Str) {
+  result = run_command(arguments)
+  expect result.exit_code == 1 and result.stdout == "{header}{rows.join("")}"
+  expect result.stderr.contains(notice)
+}
+
+const fifth = sent(101, 4, 5, 10, 2816)
+const sixth = sent(101, 4, 6, 40, 2866)
+const seventh = sent(101, 4, 7, 70, 2916)
+const fifth_row = "2026-05-22T07:10:00Z,101,0,2.316,calibrated,2816,2026-01-15T00:00:00Z,4,5\n"
+const sixth_row = "2026-05-22T07:40:00Z,101,0,2.366,calibrated,2866,2026-01-15T00:00:00Z,4,6\n"
+const seventh_row = "2026-05-22T08:10:00Z,101,0,2.416,calibrated,2916,2026-01-15T00:00:00Z,4,7\n"
+
+test "three downloads that overlap give each reading once" with scenarios {
+  with_capture([], () => {
+    other = sent(102, 1, 77, 40, 310)
+    other_row = "2026-05-22T07:40:00Z,102,0,,uncalibrated,310,,1,77\n"
+    download([fifth, sixth, other])
+    expect_report(with_state, [fifth_row, sixth_row, other_row], "starting")
+
+    download([sixth, other, seventh])
+    expect_report(with_state, [seventh_row], "probe 102: silent")
+
+    download([fifth, sent(102, 2, 9, 90, 320), sent(102, 1, 78, 70, 315)])
+    expect_report(with_state, ["2026-05-22T08:30:00Z,102,0,,uncalibrated,320,,2,9\n"], "restarted")
+    expect read_file("state.csv")
+      == "{state_header}101,4,7,2026-05-22T08:10:00Z\n102,2,9,2026-05-22T08:30:00Z\n"
+  })
+}
+
+test "an edited state file is used and tidied, unless it lists a probe twice" with scenarios {
+  with_capture([], () => {
+    download([sent(101, 4, 1, 10, 2816), sent(9, 2, 50, 10, 12)])
+    night = "2026-03-01T23:50:00Z"
+    edited = "\u{feff}{state_header}101,4,4294967294,{night}\n\n9,3,0,{night}\n"
+    write_file("state.csv", edited.replace("\n", "\r\n"))
+    expect_report(with_state, [fifth_row.replace("4,5\n", "4,1\n")], "2 packets missing")
+    expect read_file("state.csv") == "{state_header}9,3,0,{night}\n101,4,1,2026-05-22T07:10:00Z\n"
+
+    write_file("state.csv", "{state_header}101,4,4,{night}\n101,4,2,2026-03-01T23:30:00Z\n")
+    expect run_command(with_state) == CommandResult {
+      exit_code: 2,
+      stderr: "gasprobe: state.csv: line 3: an earlier row has the same probe\n",
+    }
+  })
+}
+
+test "without a state file, a late packet is missing and then a straggler" with scenarios {
+  with_capture([], () => {
+    download([fifth, seventh, sixth])
+    expect_report("capture -c table.csv", [fifth_row, seventh_row], "1 packet missing")
+  })
+}

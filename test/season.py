@@ -9,6 +9,7 @@ import datetime
 import decimal
 import os
 import random
+import signal
 import subprocess
 import sys
 import time
@@ -31,6 +32,7 @@ decimal.getcontext().prec = 100
 seen = collections.Counter()  # How often each kind of case came up.
 
 Sent = collections.namedtuple("Sent", "order probe boot number seconds counts")
+Cut = collections.namedtuple("Cut", "offset row_count last_accepted")
 
 
 def stamp(seconds):
@@ -157,10 +159,12 @@ def damage_notices(start, end):
 
 
 def write_capture(capture, table):
-    """Returns the lines that are expected on standard output and on standard error."""
-    last_accepted, rows, notices = {}, [], []
+    """Returns the lines that are expected on each stream, and some places to cut the capture."""
+    last_accepted, rows, notices, cuts = {}, [], [], []
     accepted, rejected, damaged_bytes, last_packet_end = 0, 0, 0, 0
-    for sent in arrivals():
+    for index, sent in enumerate(arrivals()):
+        if index % (PACKETS // 5) in [0, 1, 40]:  # The short parts leave some probes silent.
+            cuts.append(Cut(capture.tell(), len(rows), dict(last_accepted)))
         sequence = sent.number % RANGE
         intact = packet(sent.probe, sent.boot, sequence, sent.seconds, sent.counts)
         if rng.random() < 0.05:
@@ -197,7 +201,8 @@ def write_capture(capture, table):
         f"{len(rows):,} readings, {uncalibrated:,} uncalibrated"
     )
     header = "time,probe,channel,concentration,status,counts,calibration,boot,sequence"
-    return [header] + rows, notices + [summary]
+    cuts.append(Cut(capture.tell(), len(rows), last_accepted))
+    return [header] + rows, notices + [summary], cuts
 
 
 def expect_lines(text, lines):
@@ -205,10 +210,58 @@ def expect_lines(text, lines):
         assert actual == expected, f"expected {expected}, but got {actual}"
 
 
+def command_with_state(capture):
+    return [os.environ["PROGRAM"], capture, "-c", "table.csv", "--state", "state.csv"]
+
+
+def expect_state(last_accepted):
+    lines = [
+        f"{probe},{last.boot},{last.number % RANGE},{stamp(last.seconds)}"
+        for probe, last in sorted(last_accepted.items())
+    ]
+    with open("state.csv") as file:
+        expect_lines(file.read(), ["probe,boot,sequence,time"] + lines)
+
+
+def check_stopped_runs():
+    """The readings don't fit in a pipe, so each run is stopped while it's still writing."""
+    command = command_with_state("capture.bin")
+    for stop, cause in [
+        (lambda run: run.stdout.close(), signal.SIGPIPE),
+        (lambda run: run.kill(), signal.SIGKILL),
+    ]:
+        with subprocess.Popen(command, stdout=subprocess.PIPE, stderr=subprocess.DEVNULL) as run:
+            run.stdout.read(10_000)
+            stop(run)
+            assert run.wait() == -cause, run.returncode
+        assert not os.path.exists("state.csv")
+
+
+def check_parts(rows, cuts):
+    header, *readings = rows
+    with open("capture.bin", "rb") as capture:
+        for start, end in zip(cuts, cuts[1:]):
+            part = capture.read(end.offset - start.offset)
+            result = subprocess.run(command_with_state("-"), input=part, capture_output=True)
+            expect_lines(result.stdout.decode(), [header] + readings[start.row_count:end.row_count])
+            expect_state(end.last_accepted)
+
+            silent = [
+                f"probe {probe}: silent: nothing accepted since {stamp(last.seconds)}"
+                for probe, last in sorted(start.last_accepted.items())
+                if end.last_accepted[probe] is last
+            ]
+            notices = result.stderr.decode().splitlines()
+            assert [line for line in notices if "silent" in line] == silent
+            seen["silent"] += len(silent)
+
+    assert seen["silent"] >= 10
+
+
 def main():
     table = write_table()
     with open("capture.bin", "wb") as capture:
-        rows, notices = write_capture(capture, table)
+        rows, notices, cuts = write_capture(capture, table)
 
     # A change to the simulation mustn't quietly lose a kind of case.
     for case in [
@@ -226,6 +279,15 @@ def main():
     expect_lines(result.stdout, rows)
     expect_lines(result.stderr, notices)
     assert result.returncode == 1
+
+    check_stopped_runs()
+    check_parts(rows, cuts)
+
+    os.remove("state.csv")
+    result = subprocess.run(command_with_state("capture.bin"), capture_output=True, text=True)
+    expect_lines(result.stdout, rows)
+    expect_lines(result.stderr, ["starting a new state file"] + notices)
+    expect_state(cuts[-1].last_accepted)
 
 
 main()
