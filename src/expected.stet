@@ -54,8 +54,7 @@ pub spec fn notices(known: State, pieces: [Piece]) -> [Notice] {
 
 // The known probes that had nothing accepted, by ascending number.
 pub spec fn silences(known: State, accepted: [Packet]) -> [Notice] {
-  known.entry_list()
-    .sorted_by(entry => entry.key)
+  freshness.by_probe(known)
     .filter(entry => accepted.all(found => found.probe != entry.key))
     .map(entry => Notice.silent(entry.key, entry.value.measured_at))
 }

@@ -13,6 +13,16 @@ pub data LastPacket { position: Position, measured_at: Moment }
 // Each known probe's last accepted packet, which is all that carries over between captures.
 pub type State = Map<u32, LastPacket>
 
+// Lists each known probe once, by ascending number.
+pub fn by_probe(state: State) -> List<MapEntry<u32, LastPacket>> {
+  claim is_permutation(result, state.entry_list())
+  claim every i in 1..result.size { result[i - 1].key <= result[i].key }
+  claim terminates
+  claim never panics
+
+  state.entry_list().sorted_by(entry => entry.key)
+}
+
 // A packet that's exactly half the range away is ambiguous, since it's as far behind as ahead.
 pub type Staleness = repeat | straggler | ambiguous | before_restart
 

@@ -91,6 +91,11 @@ pub fn decode<E>(
         == expected.last_packet(known, expected.accepted(known, done), probe)
     }
 
+    invariant every probe: u32 {
+      unheard.has(probe)
+        == (known.has(probe) and expected.accepted(known, done).all(found => found.probe != probe))
+    }
+
     invariant write_rows.calls.size == expected.accepted(known, done).size
     invariant tell.calls.size == expected.notices(known, done).size
     invariant tally.is_for(known, done, calibrations)
@@ -127,8 +132,16 @@ pub fn decode<E>(
     }
   }
 
-  listed = known.entry_list().sorted_by(entry => entry.key)
-  for entry in listed.filter(entry => unheard.has(entry.key)) {
+  listed = freshness.by_probe(known)
+  silent = listed.filter(entry => unheard.has(entry.key))
+  proof filter_same(
+    listed,
+    entry => unheard.has(entry.key),
+    entry => accepted.all(found => found.probe != entry.key),
+  )
+  for at, entry in silent {
+    invariant tell.calls.size == expected.notices(known, pieces).size + at
+
     tell(:silent(entry.key, entry.value.measured_at), notify)
   }
 

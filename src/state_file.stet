@@ -34,7 +34,7 @@ Problem is Shown {
 
 pub fn format(state: State) -> Text {
   var text = "{header}\n"
-  for probe in state.keys().sorted() { text.add(row(probe, state[probe])) }
+  for entry in freshness.by_probe(state) { text.add(row(entry.key, entry.value)) }
   text
 }
 
