@@ -152,3 +152,29 @@ pub proof fn other_probes_change_nothing(known: State, pieces: [Piece], probe: u
     other_probes_change_nothing(known, pieces[..pieces.size - 1], probe)
   }
 }
+
+// Going on from the state that a first part left accepts the same packets as one run over both
+// parts, and ends in the same state.
+pub proof fn cutting_changes_nothing(
+  known: State,
+  first: [Piece],
+  carried: State,
+  second: [Piece],
+) {
+  spec whole = accepted(known, first + second)
+
+  require every probe: u32 {
+    carried.get(probe) == last_packet(known, accepted(known, first), probe)
+  }
+
+  decreases second.size
+
+  claim whole == accepted(known, first) + accepted(carried, second)
+  claim every probe: u32 {
+    last_packet(known, whole, probe) == last_packet(carried, accepted(carried, second), probe)
+  }
+
+  if second.size > 0 {
+    cutting_changes_nothing(known, first, carried, second[..second.size - 1])
+  }
+}

@@ -41,6 +41,16 @@ fn read_table(file: cli.File) -> Table {
 
 // Returns none if the file has yet to be made.
 fn read_state(path: Path) -> State? {
+  // Only a missing file starts afresh. Otherwise the state is all that the file says.
+  claim if succeeds and result is none { io.read failed io.Error { reason: :missing, .. } }
+  claim if succeeds and result is some(known) {
+    last state_file.parse returned parsed and identical(known, parsed)
+  }
+
+  claim before state_file.parse(text) {
+    last io.read returned contents and text == contents.utf8_lossy()
+  }
+
   bytes = io.read(path) catch e {
     if e.reason is not :missing { fail Failure.bad_input("{e}") }
     check_folder_of(path)
@@ -75,6 +85,24 @@ fn run(options: Options) -> report.Tally {
     any report.decode returned outcome { result == outcome.tally }
   }
 
+  // The capture starts from the state file, which has loaded before anything is printed.
+  claim before io.with_stdout { options.state is none or read_state returned _ }
+  claim before report.decode(_, _, start, _, _) {
+    if last read_state returned some(loaded) { identical(start, loaded) } else { start.is_empty() }
+  }
+
+  // Nothing is remembered until every reading and notice, and the summary, has been written.
+  claim before io.save {
+    io.with_stdout returned _ and Stderr.write never returned :failed(_)
+  }
+
+  claim before io.save(_, text, _) {
+    last report.decode returned decoded
+      and last print_notice(line) returned true
+      and line == decoded.tally.summary()
+      and text == state_file.format(decoded.state)
+  }
+
   calibrations = read_table(options.calibration)
   saved = if options.state is some(file) { read_state(file.path()) } else { none }
   capture = io.reader_or_stdin(options.capture.path()).read_all() catch e {
@@ -82,20 +110,19 @@ fn run(options: Options) -> report.Tally {
   }
 
   // A lost notice fails the run only at its end, so that it costs no readings.
-  var outcome = Outcome { tally: report.Tally {}, state: Map() }, is_all_told = true
-  if options.state is not none and saved is none {
-    is_all_told = print_notice("starting a new state file")
-  }
+  is_new = options.state is not none and saved is none
+  is_start_told = if is_new { print_notice("starting a new state file") } else { true }
 
   known = saved else Map()
+  var outcome = Outcome { tally: report.Tally {}, state: Map() }, is_all_told = true
   io.with_stdout(write => {
-    outcome = print_report(capture, calibrations, known, write, edit is_all_told)
+    (outcome, is_all_told) = print_report(capture, calibrations, known, write)
   }) catch e {
     fail Failure.write_failed("the output is incomplete: {e.text()}")
   }
 
   if not print_notice(outcome.tally.summary()) { is_all_told = false }
-  if not is_all_told { fail Failure.write_failed("the notices are incomplete") }
+  if not (is_start_told and is_all_told) { fail Failure.write_failed("the notices are incomplete") }
 
   // This has to come last, or a packet could be remembered whose readings were lost.
   if options.state is some(file) {
@@ -107,21 +134,21 @@ fn run(options: Options) -> report.Tally {
   outcome.tally
 }
 
-// Clears `is_all_told` if a notice couldn't be written.
+// Also returns whether every notice was written.
 fn print_report<E>(
   capture: [u8],
   calibrations: Table,
   known: State,
   write: fn([u8]) fails E,
-  edit is_all_told: Bool,
-) -> Outcome {
-  claim if succeeds {
-    is_all_told == (old is_all_told and Stderr.write never returned :failed(_))
-  }
+) -> (Outcome, Bool) {
+  claim if succeeds { result.1 == (Stderr.write never returned :failed(_)) }
 
-  report.decode(capture, calibrations, known, write, notice => {
+  var is_all_told = true
+  outcome = report.decode(capture, calibrations, known, write, notice => {
     if not print_notice(notice) { is_all_told = false }
   })
+
+  (outcome, is_all_told)
 }
 
 // io.print_error would ignore a failed write. A notice holds no outside text, so needs no escaping.
@@ -143,6 +170,11 @@ fn main() -> u8 {
   // A run never looks complete if a notice or the summary couldn't be written.
   claim if Stderr.write returned :failed(_) { result >= 2 }
   claim never uses Log except [Stderr.write, cli.report, report_error]
+
+  // The state is saved by just the runs that have a state file and finish, and only ever whole.
+  claim if io.save returned _ { result <= 1 }
+  claim every run(given) returned _ { (given.state is not none) == (io.save returned _) }
+  claim never uses files except [files.read, io.save, file_details.with_parent]
 
   options = cli.read<Options>("gasprobe", reject_repeats: true) catch e { return cli.report(e) }
   tally = run(options) catch failure {

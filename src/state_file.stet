@@ -33,6 +33,10 @@ Problem is Shown {
 }
 
 pub fn format(state: State) -> Text {
+  claim result.bytes
+    == "probe,boot,sequence,time\n".bytes
+      + freshness.by_probe(state).flat_map(entry => row(entry.key, entry.value).bytes)
+
   var text = "{header}\n"
   for entry in freshness.by_probe(state) { text.add(row(entry.key, entry.value)) }
   text
@@ -42,8 +46,32 @@ fn row(probe: u32, last: LastPacket) -> Text {
   "{probe},{last.position.boot},{last.position.sequence},{time.Timestamp.of(last.measured_at)}\n"
 }
 
+// Whether a line has these values, each in its own column.
+spec fn says(line: [u8], probe: u32, last: LastPacket) -> Bool {
+  cells = line.parts(',')
+  cells.size == 4
+    and value_of_digits(cells[0], 10) == probe
+    and value_of_digits(cells[1], 10) == last.position.boot
+    and value_of_digits(cells[2], 10) == last.position.sequence
+    and time.parsed_timestamp(cells[3]) is some((seconds, nanos, _))
+    and last.measured_at.micros() == seconds * 1_000_000 + nanos / 1000
+}
+
 // No cell can need quotes, so each line is a row, and a stray quote can't hide one.
 pub fn parse(text: Str) -> State {
+  // Each row is loaded under its own probe, and nothing else is.
+  claim if succeeds {
+    every line in text.lines() {
+      line.is_empty() or line == header or any probe, last in result { says(line, probe, last) }
+    }
+  }
+
+  claim if succeeds {
+    every probe, last in result {
+      any line in text.lines() { says(line, probe, last) }
+    }
+  }
+
   lines = text.lines()
   header_at = lines.find_where(line => not line.is_empty()) else fail Problem.empty
   if lines[header_at] != header { fail Problem.wrong_header(header_at + 1) }
@@ -60,6 +88,8 @@ pub fn parse(text: Str) -> State {
 }
 
 fn parse_row(text: Str, line: Size) -> (u32, LastPacket) {
+  claim if succeeds { says(text, result.0, result.1) }
+
   cells = text.split(',').list()
   if cells.size != 4 { fail Problem.wrong_cell_count(line) }
 
@@ -74,7 +104,7 @@ fn parse_number(cell: Str) -> u32? { u32.of(try cell.parse_digits(10)) }
 
 // Takes only a time that a packet could hold, written just as `row` would write it.
 fn parse_time(cell: Str) -> Moment? {
-  parsed = try time.parse(cell)
-  moment = Moment.from_seconds(try u32.of(parsed.seconds()))
-  if cell == "{time.Timestamp.of(moment)}" { moment } else { none }
+  moment = try time.parse(cell)
+  seconds = try u32.of(moment.seconds())
+  if cell == "{time.Timestamp.of(Moment.from_seconds(seconds))}" { moment } else { none }
 }
