@@ -1,7 +1,7 @@
 # gasprobe
 
 Decodes a capture of gas probe packets into calibrated, timestamped readings. It skips damage,
-rejects stale packets, and says where and why.
+rejects stale packets, and says where and why. It also tells of lost packets and silent probes.
 
     stet build
     tmp/main examples/capture.bin --calibration examples/calibration.csv
@@ -24,10 +24,48 @@ Everything else goes to standard error:
     byte 217: probe 101, boot 5, sequence 0: accepted: the probe has restarted
     4 packets accepted, 2 rejected, 17 damaged bytes skipped; 6 readings, 1 uncalibrated
 
+A packet that's more than one ahead within its boot gets a notice too:
+
+    byte 0: probe 101, boot 4, sequence 1: accepted: 2 packets missing after sequence 4294967294
+
 It exits with 0 if every packet was accepted, 1 if it skipped damage or rejected a packet, 2 if it
-couldn't use its arguments or files, and 3 if output to either stream was lost. A capture named `-` is
-read from standard input. The capture is held in memory: two million packets take about 100 MB and 4
-seconds.
+couldn't use its arguments or files, and 3 if output to either stream was lost or the state couldn't be
+saved. A closed pipe on standard output ends it with 141. A capture named `-` is read from standard
+input. The capture is held in memory: two million packets take about 100 MB and 4 seconds.
+
+## The daily routine
+Downloads overlap, so give every run the same `--state` file, and each reading comes out once:
+
+    tmp/main 03-02.bin -c calibration.csv --state state.csv > 03-02.csv 2> 03-02.log
+
+1. If it exits with 0 or 1, the state was saved. Add the readings to your records. Don't repeat the
+   command, which would reject those packets and write over their readings.
+2. If it ends any other way, discard its readings, mend the cause and run it again. The state is as it
+   was, unless the run was cut off just after replacing it, so send the second run to a new file.
+3. Read the log for missing packets, and for the listed probes that had nothing accepted. Neither
+   changes the summary or the exit code.
+
+       probe 101: silent: nothing accepted since 2026-03-01T23:50:00Z
+
+The first run says `starting a new state file`, and makes it in a folder that has to exist. On a later
+day, that notice means that the path is wrong. The file has each probe's last accepted packet:
+
+    probe,boot,sequence,time
+    101,4,4294967294,2026-03-01T23:50:00Z
+
+You may edit it, and deleting a row forgets that probe. Rows may be in any order, with empty lines, CRLF
+or a byte-order mark. A file in any other form, or with a probe listed twice, is refused.
+
+## Limits
+- Captures go in order, one run at a time. An older capture's packets are rejected, and nothing stops
+  two runs at once from giving the same readings or undoing each other's save.
+- A replaced probe needs a new id, or its row deleted. So does one that loses its boot count. Otherwise
+  it's rejected until it passes the old numbers.
+- A probe's clock is trusted. One that says 1970 or 2106 gets that date's calibration, or none.
+- A crafted packet that overlaps good ones counts, and can give false readings.
+- Stray quotes in the table can hide a calibration whose date is miswritten.
+- A reading counts as written once the system has taken it. If a power cut or a later command in a pipe
+  then loses it, its packet may still be remembered.
 
 ## The calibration table
 It's a CSV file with these columns, in any order. Its rows may be in any order too, and other columns
@@ -58,7 +96,8 @@ examples/make_capture.py shows how to make one.
 | 35 | 4 | CRC-32 (as in zip) of bytes 0 to 34 |
 | 39 | 1 | end mark, `0A` |
 
-A probe's first packet in a capture is accepted. Each later one is compared with its last accepted one:
+A probe's first packet is accepted, unless the state file lists that probe. Any other packet is compared
+with its probe's last accepted one:
 
 | Boot count | Sequence number | Verdict |
 |-|-|-|
@@ -73,8 +112,8 @@ The counter has 32 bits because the half-range rule only works for gaps under ha
 bits and a packet a minute, a 23-day-old packet would look fresh.
 
 ## What's proved, and what's tested
-These are proved for every capture and every table. Unless a line says otherwise, they're about a run
-that doesn't crash, run out of memory or lose its output.
+These are proved for every capture, table and starting state. Unless a line says otherwise, they're
+about a run that doesn't crash, run out of memory or lose its output.
 
 **Packets** (src/packet.stet, src/capture.stet)
 - Every run of 40 bytes that has both marks and the right checksum is found as a packet, whatever is
@@ -88,8 +127,8 @@ that doesn't crash, run out of memory or lose its output.
 **Freshness** (src/freshness.stet, src/expected.stet)
 - Each packet gets the verdict and the reason in the table above. Within one boot, and less than half
   the range apart, that means it's accepted just when it was sent after the last accepted one, rollover
-  or not.
-- A packet is accepted if its boot count is above all that its probe has sent in intact packets so
+  or not, and that the number missing is the number sent in between.
+- A packet is accepted if its boot count is above its probe's in the state and in every intact packet so
   far, and rejected if it's below any of them.
 - Taking damage, a rejected packet or the other probes out of what was found doesn't change which of a
   probe's packets are accepted.
@@ -105,24 +144,43 @@ that doesn't crash, run out of memory or lose its output.
 - There's one row for each measured channel of each intact, accepted packet, in order, and no other.
 - A row has its own packet's fields in the right columns, and uses the lookup's answer for its own
   probe, channel and time. If there's none, it says `uncalibrated` and has no concentration.
-- There's one notice for each stretch of damage, rejection and restart, in order, and no other. Each is
-  made from the right offset and reason, and the summary from the right five counts.
+- A capture gives one notice for each stretch of damage, rejection, restart and gap, in order, then one
+  for each silent probe, by number, and no other. Each is made from the right offset, reason, count or
+  time, and the summary from the right five counts.
 - A run that finishes its report exits with 0 if nothing was skipped or rejected, and otherwise with 1.
 - If a notice or the summary can't be written, the run exits with neither of those.
 - No row is printed until the table has loaded, and that's the table that is used.
 - All that was read of the capture and of the table is decoded.
 
+**The state** (src/state_file.stet, src/expected.stet, src/report.stet, src/main.stet)
+- If a state file is accepted, each of its rows is loaded under its own probe, nothing else is, and the
+  capture starts from that. A file that can't be read is never taken for a new one, unless it's missing.
+- What's saved has one row for each probe, by number: its last accepted packet, or else the row that it
+  had. So a damaged or rejected packet never changes what's remembered.
+- Cutting what was found in two, and carrying the state across, accepts the same packets and ends in the
+  same state as one run.
+- In every run, even one that fails, nothing is saved until standard output has been written without a
+  failure, and so have the notices and the summary. Each run with `--state` that ends its report with 0
+  or 1 has saved it.
+
 **Where the proofs stop.** These are only tested:
+- That a saved state reads back the same, and that the parts of a cut capture hold the same packets as
+  the whole. Running a capture in parts relies on both.
+- That the state is read from and saved to the path that was given, and that a kill, a power cut or a
+  failing disk never leaves it half written, which is left to Stet's `io.save`.
+- The notice of a new state file, and the check that its folder exists.
 - Reading the files that the command line names, and getting each row and notice to its stream. The
   proofs follow them as far as `write_row` and `tell`, and wouldn't see output that went round those.
 - Turning a cell into a date or a decimal number, and writing one out again. The claims use the same
   functions for this as the code does.
 - The header line, and the text of notices, the summary and errors, including the numbers in them.
 - Noticing that stray quotes have made a row part of a note. The claims only see the rows that CSV does.
-- That a good table is accepted, what a bad one is refused for, and which failures exit with 2 or 3.
-- That nothing crashes while the table is read or the report is written. Overflow and indexes there
-  are checked at run time, and a mistake would stop the program.
+- That a good table or state file is accepted, what a bad one is refused for, and which failures exit
+  with 2 or 3.
+- That nothing crashes while the table or the state is read, or the report is written. Overflow and
+  indexes there are checked at run time, and a mistake would stop the program.
 
 test/season.py checks every line of output for 100,000 simulated packets against an independent model.
 It has damage, rollovers, restarts, jumps of about half the range, clocks that are set back, and
-calibrations with times of day and zones.
+calibrations with times of day and zones. It then runs that capture in parts, and checks each part's
+readings, silent probes and state file.
