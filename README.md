@@ -40,8 +40,9 @@ Downloads overlap, so give every run the same `--state` file, and each reading c
 
 1. If it exits with 0 or 1, the state was saved. Add the readings to your records. Don't repeat the
    command, which would reject those packets and write over their readings.
-2. If it ends any other way, discard its readings, mend the cause and run it again. The state is as it
-   was, unless the run was cut off just after replacing it, so send the second run to a new file.
+2. If it ends any other way, mend the cause, run it again into a new file, and use those readings. The
+   state is as it was, unless a kill or a disk fault came just after it was replaced. Then the second run
+   rejects the packets, and the first run's readings are complete.
 3. Read the log for missing packets, and for the listed probes that had nothing accepted. Neither
    changes the summary or the exit code.
 
