@@ -37,6 +37,11 @@ pub spec fn accepted(known: State, pieces: [Piece]) -> [Packet] {
   }
 }
 
+// The packets whose rows are printed, which are all of them unless one probe was asked for.
+pub spec fn shown(accepted: [Packet], only: u32?) -> [Packet] {
+  accepted.filter(found => only is not some(probe) or found.probe == probe)
+}
+
 // The damage, the rejected packets, the restarts and the gaps, in the capture's order.
 pub spec fn notices(known: State, pieces: [Piece]) -> [Notice] {
   piece = pieces.last() else return []

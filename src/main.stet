@@ -71,12 +71,12 @@ fn check_folder_of(path: Path) {
 fn run(options: Options) -> report.Tally {
   // Nothing is printed until the whole table has loaded, and it's that table that's used.
   claim before io.with_stdout { calibration_file.parse returned _ }
-  claim before report.decode(_, used, _, _, _) {
+  claim before report.decode(_, used, _, _, _, _) {
     any calibration_file.parse(_) returned loaded { identical(used, loaded) }
   }
 
   // All that was read of the capture is decoded, and only once.
-  claim before report.decode(decoded, _, _, _, _) {
+  claim before report.decode(decoded, _, _, _, _, _) {
     last io.Reader.read_all returned bytes and decoded == bytes
   }
 
@@ -87,7 +87,7 @@ fn run(options: Options) -> report.Tally {
 
   // The capture starts from the state file, which has loaded before anything is printed.
   claim before io.with_stdout { options.state is none or read_state returned _ }
-  claim before report.decode(_, _, start, _, _) {
+  claim before report.decode(_, _, start, _, _, _) {
     if last read_state returned some(loaded) { identical(start, loaded) } else { start.is_empty() }
   }
 
@@ -144,7 +144,7 @@ fn print_report<E>(
   claim if succeeds { result.1 == (Stderr.write never returned :failed(_)) }
 
   var is_all_told = true
-  outcome = report.decode(capture, calibrations, known, write, notice => {
+  outcome = report.decode(capture, calibrations, known, none, write, notice => {
     if not print_notice(notice) { is_all_told = false }
   })
 

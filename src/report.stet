@@ -19,13 +19,14 @@ pub data Tally {
 }
 
 // Whether these are the true counts for some pieces.
-spec fn Tally.is_for(self, known: State, pieces: [Piece], calibrations: Table) -> Bool {
+spec fn Tally.is_for(self, known: State, only: u32?, pieces: [Piece], calibrations: Table) -> Bool {
   accepted = expected.accepted(known, pieces)
+  shown = expected.shown(accepted, only)
   @accepted == accepted.size
     and @rejected == pieces.count(piece => piece is :packet(_, _)) - accepted.size
     and @damaged_bytes == expected.damaged_bytes(pieces)
-    and @readings == accepted.sum(found => expected.measured_channels(found, 8).size)
-    and @uncalibrated == accepted.sum(found => expected.uncalibrated(found, 8, calibrations))
+    and @readings == shown.sum(found => expected.measured_channels(found, 8).size)
+    and @uncalibrated == shown.sum(found => expected.uncalibrated(found, 8, calibrations))
 }
 
 pub fn Tally.is_clean(self) -> Bool { @rejected == 0 and @damaged_bytes == 0 }
@@ -40,24 +41,27 @@ pub data Outcome { tally: Tally, state: State }
 
 // Passes the lines of a CSV file to `write`, and a sentence to `notify` for each stretch of damage,
 // rejected packet, restart and gap. Both come in the capture's order. Then it names the silent
-// probes.
+// probes. If `only` names a probe, the others are judged and told of as usual, but have no rows
+// written and aren't remembered.
 pub fn decode<E>(
   bytes: [u8],
   calibrations: Table,
   known: State,
+  only: u32?,
   write: fn([u8]) fails E,
   notify: fn(Str),
 ) -> Outcome {
   spec pieces = capture.pieces_of(bytes)
   spec accepted = expected.accepted(known, pieces)
+  spec shown = expected.shown(accepted, only)
   spec notices = expected.notices(known, pieces) + expected.silences(known, accepted)
 
-  // Each accepted packet has its rows written once, in order, and no other packet does.
+  // Each accepted packet that was asked for has its rows written once, in order, and no other does.
   claim before write_rows(found, table_used, _, _) {
-    accepted.get(write_rows.calls.size) == found and identical(table_used, calibrations)
+    shown.get(write_rows.calls.size) == found and identical(table_used, calibrations)
   }
 
-  claim if succeeds { write_rows.calls.size == accepted.size }
+  claim if succeeds { write_rows.calls.size == shown.size }
   claim never uses write_row except [write_rows]
 
   // Each stretch of damage, rejection, restart, gap and silent probe is told once, in order, and
@@ -65,15 +69,15 @@ pub fn decode<E>(
   claim before tell(told, _) { notices.get(tell.calls.size) == told }
   claim if succeeds { tell.calls.size == notices.size }
 
-  claim if succeeds { result.tally.is_for(known, pieces, calibrations) }
+  claim if succeeds { result.tally.is_for(known, only, pieces, calibrations) }
 
   // A capture is never called clean if anything in it was left out.
   claim if succeeds { result.tally.is_clean() == (accepted.size == pieces.size) }
 
-  // Each probe ends at its last accepted packet, or where it began if it had none.
+  // Each probe ends at its last packet that had its rows written, or where it began if none did.
   claim if succeeds {
     every probe: u32 {
-      result.state.get(probe) == expected.last_packet(known, accepted, probe)
+      result.state.get(probe) == expected.last_packet(known, shown, probe)
     }
   }
 
@@ -96,9 +100,9 @@ pub fn decode<E>(
         == (known.has(probe) and expected.accepted(known, done).all(found => found.probe != probe))
     }
 
-    invariant write_rows.calls.size == expected.accepted(known, done).size
+    invariant write_rows.calls.size == expected.shown(expected.accepted(known, done), only).size
     invariant tell.calls.size == expected.notices(known, done).size
-    invariant tally.is_for(known, done, calibrations)
+    invariant tally.is_for(known, only, done, calibrations)
     invariant tally.rejected >= 0 and tally.damaged_bytes >= 0 and tally.accepted <= done.size
     invariant tally.is_clean() == (tally.accepted == done.size)
 
@@ -127,7 +131,9 @@ pub fn decode<E>(
 
         tally.accepted += 1
         unheard.swap_remove(found.probe)
-        write_rows(found, calibrations, write, edit tally)
+        if only is none or only == found.probe {
+          write_rows(found, calibrations, write, edit tally)
+        }
       }
     }
   }
@@ -145,7 +151,15 @@ pub fn decode<E>(
     tell(:silent(entry.key, entry.value.measured_at), notify)
   }
 
-  Outcome { tally, state: tracker.last_accepted }
+  Outcome { tally, state: state_to_remember(known, tracker.last_accepted, only) }
+}
+
+// A probe whose rows were left out stays where it began, so that a later run can still give them.
+fn state_to_remember(known: State, take reached: State, only: u32?) -> State {
+  probe = only else return reached
+  var state = known
+  if reached.get(probe) is some(last) { state[probe] = last }
+  state
 }
 
 fn write_rows<E>(found: Packet, calibrations: Table, write: fn([u8]) fails E, edit tally: Tally) {

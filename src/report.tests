@@ -10,12 +10,13 @@ const table_text = """
   7,7,2026-03-02,0.5,2
   """
 
-fn output_of(bytes: [u8], known: State = Map()) -> Output {
+fn output_of(bytes: [u8], known: State = Map(), only: u32? = none) -> Output {
   var text = "", notices = List<Text>()
   Outcome { tally, state } = decode(
     bytes,
     calibration_file.parse(table_text),
     known,
+    only,
     written => text.add(written.utf8() else panic("the output is text")),
     notice => notices.push(notice),
   )
@@ -154,6 +155,22 @@ test "a probe whose counter comes full circle isn't silent" {
   expect output.state == known and output.notices.all(told => told.contains("missing"))
 }
 
+test "with one probe chosen, only its readings are printed and counted" {
+  samples = [Sample { probe: 8 }, Sample {}, Sample { probe: 8 }, Sample { probe: 9 }]
+  output = output_of(concat(["x", capture_of(samples)]), only: 8)
+  expect output.rows == ["2026-03-01T12:00:00Z,8,0,,uncalibrated,1000,,1,0"]
+  expect output.tally
+    == Tally { accepted: 3, rejected: 1, damaged_bytes: 1, readings: 1, uncalibrated: 1 }
+}
+
+test "a probe that wasn't chosen isn't remembered, even by a packet with no channels" {
+  listed = Sample { probe: 8 }
+  empty = Sample { probe: 8, sequence: 2, counts: [none; 8] }
+  samples = [Sample { probe: 8, sequence: 1 }, empty, Sample {}, Sample { probe: 9 }]
+  output = output_of(capture_of(samples), state_of([listed]), only: 7)
+  expect output.notices == [] and output.state == state_of([listed, Sample {}])
+}
+
 type Few = Int where 0 <= it <= 3
 data Sent { probe: Few, boot: Few, quarters: Few, steps: Few, seconds: u32, is_cut_after: Bool }
 
@@ -164,17 +181,43 @@ fn Sent.sample(self) -> Sample {
 }
 
 test "a capture in parts gives the same rows and state as the whole" (arrivals: List<Sent>) {
+  only = each(none, some(u32(7)))
   var rows = List<Text>(), state: State = Map(), part = List<Sample>()
   for index, sent in arrivals {
     part.push(sent.sample())
     if sent.is_cut_after or index == arrivals.size - 1 {
-      output = output_of(capture_of(part), state)
+      output = output_of(capture_of(part), state, only)
       rows += output.rows
       state = output.state
       part.clear()
     }
   }
 
-  whole = output_of(capture_of(arrivals.map(sent => sent.sample())))
+  whole = output_of(capture_of(arrivals.map(sent => sent.sample())), only: only)
   expect rows == whole.rows and state == whole.state
 }
+
+test "one probe's rows are the same as in a whole run, and the next run gives the rest" (
+  earlier: List<Sent>,
+  arrivals: List<Sent>,
+  chosen: Few,
+) {
+  known = state_of(earlier.map(sent => sent.sample()))
+  bytes = capture_of(arrivals.map(sent => sent.sample()))
+  probe = u32(chosen) + 7
+  whole = output_of(bytes, known)
+  alone = output_of(bytes, known, probe)
+  expect alone.rows == whole.rows.filter(row => is_from(row, probe))
+  expect alone.notices == whole.notices
+  expect alone.tally == Tally {
+    ..whole.tally,
+    readings: alone.rows.size,
+    uncalibrated: alone.rows.count(row => row.contains("uncalibrated")),
+  }
+
+  expect alone.state.get(probe) == whole.state.get(probe)
+  expect output_of(bytes, alone.state).rows.filter(row => not is_from(row, probe))
+    == whole.rows.filter(row => not is_from(row, probe))
+}
+
+fn is_from(row: Str, probe: u32) -> Bool { row.split(',').get(1) == "{probe}" }
