@@ -1,4 +1,4 @@
-// gasprobe CAPTURE --calibration TABLE [--state FILE]
+// gasprobe CAPTURE --calibration TABLE [--state FILE] [--probe ID]
 //
 // Prints a capture's readings as CSV on standard output. Notices and a summary go to standard
 // error.
@@ -18,10 +18,27 @@ data Options {
   capture: cli.FileOrDash,
   calibration: cli.File,  // a CSV file with the columns probe, channel, effective, offset and scale
   state: cli.File?,  // a file that carries each probe's last accepted packet on to the next run
+  probe: ProbeId?,  // print only this probe's readings, and with --state, remember only this probe
 }
 
 Options is cli.Cli {
-  capture as "CAPTURE", calibration as "-c --calibration TABLE", state as "--state FILE"
+  capture as "CAPTURE",
+  calibration as "-c --calibration TABLE",
+  state as "--state FILE",
+  probe as "--probe ID"
+}
+
+// An option that's a plain u32 would be allowed a sign.
+data ProbeId { number: u32 }
+
+ProbeId is Shown {
+  fn text(self) -> Text { "{@number}" }
+}
+
+ProbeId is FromText {
+  misfit = "must be a whole number from 0 to 4294967295"
+
+  fn read(text: Str) -> ProbeId? { ProbeId { number: try u32.of(try text.parse_digits(10)) } }
 }
 
 // The ways that a run can fail. Each one holds the message for the user.
@@ -114,9 +131,10 @@ fn run(options: Options) -> report.Tally {
   is_start_told = if is_new { print_notice("starting a new state file") } else { true }
 
   known = saved else Map()
+  only = options.probe?.number
   var outcome = Outcome { tally: report.Tally {}, state: Map() }, is_all_told = true
   io.with_stdout(write => {
-    (outcome, is_all_told) = print_report(capture, calibrations, known, write)
+    (outcome, is_all_told) = print_report(capture, calibrations, known, only, write)
   }) catch e {
     fail Failure.write_failed("the output is incomplete: {e.text()}")
   }
@@ -139,12 +157,13 @@ fn print_report<E>(
   capture: [u8],
   calibrations: Table,
   known: State,
+  only: u32?,
   write: fn([u8]) fails E,
 ) -> (Outcome, Bool) {
   claim if succeeds { result.1 == (Stderr.write never returned :failed(_)) }
 
   var is_all_told = true
-  outcome = report.decode(capture, calibrations, known, none, write, notice => {
+  outcome = report.decode(capture, calibrations, known, only, write, notice => {
     if not print_notice(notice) { is_all_told = false }
   })
 

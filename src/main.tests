@@ -275,3 +275,95 @@ test "without a state file, a late packet is missing and then a straggler" with 
     expect_report("capture -c table.csv", [fifth_row, seventh_row], "1 packet missing")
   })
 }
+
+const with_probe = "capture -c table.csv --probe"
+
+const neighbor = Sample {
+  ..sent(102, 1, 77, 40, 310),
+  counts: [310, 12, none, none, none, none, none, none],
+}
+
+const neighbor_rows = "2026-05-22T07:40:00Z,102,0,,uncalibrated,310,,1,77\n"
+  + "2026-05-22T07:40:00Z,102,1,,uncalibrated,12,,1,77\n"
+
+test "--probe prints one probe's rows, and tells of the whole capture" with scenarios {
+  with_capture([], () => {
+    download([fifth, neighbor, sixth])
+    expect_report(
+      "{with_probe} 101",
+      [fifth_row, sixth_row],
+      "3 packets accepted, 0 rejected, 3 damaged bytes skipped; 2 readings, 0 uncalibrated\n",
+    )
+
+    download([fifth, neighbor, fifth, sixth])
+    expect_report("{with_probe} {each("0102", "0".repeat(40) + "102")}", [neighbor_rows], "repeat")
+
+    download([fifth, sent(0, 1, 3, 10, 101), neighbor, seventh])
+    expect_report(
+      "{with_probe} 0",
+      ["2026-05-22T07:10:00Z,0,0,,uncalibrated,101,,1,3\n"],
+      "missing",
+    )
+  })
+}
+
+test "a probe with no readings gives just the header, and no error" with scenarios {
+  with_capture([], () => {
+    expect run_command("{with_probe} 4294967295") == CommandResult {
+      stdout: header,
+      stderr: "0 packets accepted, 0 rejected, 0 damaged bytes skipped; 0 readings, 0 uncalibrated\n",
+    }
+
+    download([fifth, neighbor])
+    expect_report("{with_probe} 10", [], "2 packets accepted")
+  })
+}
+
+test "a probe id that isn't just digits, is too large or comes twice is refused" with scenarios {
+  with_capture(Sample {}.bytes(), () => {
+    for rest in [
+      " 4294967296",
+      " 18446744073709551623",
+      " +7",
+      " -7",
+      " -0",
+      " 7.0",
+      " 7e0",
+      " 0x7",
+      " 0_7",
+      " 7,8",
+      " ' 7'",
+      " '7 '",
+      " \u{667}",
+      "=",
+      "",
+      " 101 --probe 102",
+      " 7 --probe 7",
+    ] {
+      result = run_command("{with_state} --probe{rest}")
+      expect result.exit_code == 2 and result.stdout == "" and result.stderr.contains("--probe")
+      expect read_file("state.csv") is none
+    }
+  })
+}
+
+test "--probe carries its own probe on in the state file" with scenarios {
+  with_capture([], () => {
+    download([fifth, sixth, seventh])
+    write_file("state.csv", "{state_header}101,4,5,2026-05-22T07:10:00Z\n")
+    expect_report("{with_state} --probe 101", [sixth_row, seventh_row], "repeat")
+    expect read_file("state.csv") == "{state_header}101,4,7,2026-05-22T08:10:00Z\n"
+  })
+}
+
+test "the readings that --probe left out still come out of a later run" with scenarios {
+  with_capture([], () => {
+    download([fifth, neighbor, sixth])
+    listed = each("", "102,1,76,2026-05-22T07:10:00Z\n")
+    if not listed.is_empty() { write_file("state.csv", "{state_header}{listed}") }
+    expect_report("{with_state} --probe 101", [fifth_row, sixth_row], "3 packets accepted")
+    expect read_file("state.csv") == "{state_header}101,4,6,2026-05-22T07:40:00Z\n{listed}"
+
+    expect_report(with_state, [neighbor_rows], "1 packet accepted, 2 rejected")
+  })
+}
