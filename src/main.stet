@@ -38,7 +38,11 @@ ProbeId is Shown {
 ProbeId is FromText {
   misfit = "must be a whole number from 0 to 4294967295"
 
-  fn read(text: Str) -> ProbeId? { ProbeId { number: try u32.of(try text.parse_digits(10)) } }
+  fn read(text: Str) -> ProbeId? {
+    claim if result is some(id) { id.number == value_of_digits(text, 10) }
+
+    ProbeId { number: try u32.of(try text.parse_digits(10)) }
+  }
 }
 
 // The ways that a run can fail. Each one holds the message for the user.
@@ -107,6 +111,9 @@ fn run(options: Options) -> report.Tally {
   claim before report.decode(_, _, start, _, _, _) {
     if last read_state returned some(loaded) { identical(start, loaded) } else { start.is_empty() }
   }
+
+  // The probe that's shown is the one that was asked for, if any was.
+  claim before report.decode(_, _, _, chosen, _, _) { chosen == options.probe?.number }
 
   // Nothing is remembered until every reading and notice, and the summary, has been written.
   claim before io.save {

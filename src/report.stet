@@ -151,6 +151,17 @@ pub fn decode<E>(
     tell(:silent(entry.key, entry.value.measured_at), notify)
   }
 
+  prove every probe: u32 {
+    expected.last_packet(known, shown, probe)
+      == if only is none or only == probe {
+        tracker.last_accepted.get(probe)
+      } else {
+        known.get(probe)
+      }
+  } by {
+    expected.hidden_probes_are_not_remembered(known, accepted, only, probe)
+  }
+
   Outcome { tally, state: state_to_remember(known, tracker.last_accepted, only) }
 }
 
