@@ -33,6 +33,19 @@ couldn't use its arguments or files, and 3 if output to either stream was lost o
 saved. A closed pipe on standard output ends it with 141. A capture named `-` is read from standard
 input. The capture is held in memory: two million packets take about 100 MB and 4 seconds.
 
+## One probe's readings
+`--probe ID` prints the header and only that probe's rows, which may be none. ID is a whole number from 0
+to 4294967295, in digits alone.
+
+    tmp/main examples/capture.bin -c examples/calibration.csv --probe 102
+
+The notices, the exit code and the counts of packets and damaged bytes are still for the whole capture.
+The summary's last two counts are for the rows that were printed.
+
+With `--state`, only that probe is remembered, so a later run on the same capture still gives the other
+probes' readings. The rows that were printed won't come out again, so add them to your records. To take a
+copy for a plot, before or after the daily run, leave `--state` out.
+
 ## The daily routine
 Downloads overlap, so give every run the same `--state` file, and each reading comes out once:
 
@@ -143,6 +156,8 @@ about a run that doesn't crash, run out of memory or lose its output.
 
 **The report** (src/report.stet, src/main.stet)
 - There's one row for each measured channel of each intact, accepted packet, in order, and no other.
+  With `--probe`, there are just those of them that are that probe's. The same packets are accepted, and
+  the same notices given, as without it.
 - A row has its own packet's fields in the right columns, and uses the lookup's answer for its own
   probe, channel and time. If there's none, it says `uncalibrated` and has no concentration.
 - A capture gives one notice for each stretch of damage, rejection, restart and gap, in order, then one
@@ -157,9 +172,10 @@ about a run that doesn't crash, run out of memory or lose its output.
 - If a state file is accepted, each of its rows is loaded under its own probe, nothing else is, and the
   capture starts from that. A file that can't be read is never taken for a new one, unless it's missing.
 - What's saved has one row for each probe, by number: its last accepted packet, or else the row that it
-  had. So a damaged or rejected packet never changes what's remembered.
+  had. So a damaged or rejected packet never changes what's remembered. With `--probe`, that goes for the
+  chosen probe, and no other's row is added or changed.
 - Cutting what was found in two, and carrying the state across, accepts the same packets and ends in the
-  same state as one run.
+  same state as one run. If every run has the same `--probe`, that goes for that probe's packets.
 - In every run, even one that fails, nothing is saved until standard output has been written without a
   failure, and so have the notices and the summary. Each run with `--state` that ends its report with 0
   or 1 has saved it.
@@ -169,6 +185,8 @@ about a run that doesn't crash, run out of memory or lose its output.
   the whole. Running a capture in parts relies on both.
 - That the state is read from and saved to the path that was given, and that a kill, a power cut or a
   failing disk never leaves it half written, which is left to Stet's `io.save`.
+- Which ids `--probe` takes and refuses, and that a second one is refused. An id that's taken is proved
+  to be the number that its digits spell.
 - The notice of a new state file, and the check that its folder exists.
 - Reading the files that the command line names, and getting each row and notice to its stream. The
   proofs follow them as far as `write_row` and `tell`, and wouldn't see output that went round those.
@@ -184,4 +202,4 @@ about a run that doesn't crash, run out of memory or lose its output.
 test/season.py checks every line of output for 100,000 simulated packets against an independent model.
 It has damage, rollovers, restarts, jumps of about half the range, clocks that are set back, and
 calibrations with times of day and zones. It then runs that capture in parts, and checks each part's
-readings, silent probes and state file.
+readings, silent probes and state file. Last, it takes two probes' readings in turn with `--probe`.
