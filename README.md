@@ -139,32 +139,33 @@ about a run that doesn't crash, run out of memory or lose its output.
   real packet, even if it overlaps others, and its boot count can get good packets rejected.
 
 **Freshness** (src/freshness.stet, src/expected.stet)
-- Each packet gets the verdict and the reason in the table above. Within one boot, and less than half
-  the range apart, that means it's accepted just when it was sent after the last accepted one, rollover
-  or not, and that the number missing is the number sent in between.
-- A packet is accepted if its boot count is above its probe's in the state and in every intact packet so
-  far, and rejected if it's below any of them.
-- Taking damage, a rejected packet or the other probes out of what was found doesn't change which of a
-  probe's packets are accepted.
+- Each packet gets the verdict and the reason in the table above.
+- A rollover makes no difference. A packet is accepted just when it was sent after the last accepted one,
+  and the number missing is the number sent in between. The two have to be from the same boot, and less
+  than half the range apart.
+- A packet is accepted if its boot count is above the highest yet seen from its probe, in the capture or
+  the state file, and rejected if it's below that.
+- Once a probe's packets have been found, damage, rejected packets and other probes' packets make no
+  difference to which of them are accepted.
 
 **Calibrations** (src/calibration_file.stet, src/calibration.stet)
 - If a table is accepted, each of its rows that isn't empty is loaded under its own probe and channel,
   with each value taken from under its own heading, and nothing else is loaded.
-- The lookup returns a sensor's latest calibration in effect at the time that it's given, and none only
-  if none was in effect.
+- A reading uses the latest calibration for its own probe and channel that was in effect at its packet's
+  time. It goes without one only if none was in effect.
 - A concentration is exactly counts × scale + offset.
 
 **The report** (src/report.stet, src/main.stet)
 - There's one row for each measured channel of each intact, accepted packet, in order, and no other.
-  With `--probe`, there are just those of them that are that probe's. The same packets are accepted, and
-  the same notices given, as without it.
-- A row has its own packet's fields in the right columns, and uses the lookup's answer for its own
-  probe, channel and time. If there's none, it says `uncalibrated` and has no concentration.
+- `--probe` keeps all of that probe's rows, and no others. The same packets are accepted, and the same
+  notices given, as without it.
+- A row has its own packet's fields in the right columns. If it has no calibration, it says
+  `uncalibrated` and has no concentration.
 - A capture gives one notice for each stretch of damage, rejection, restart and gap, in order, then one
   for each silent probe, by number, and no other. Each is made from the right offset, reason, count or
-  time, and the summary from the right five counts.
-- A run that finishes its report exits with 0 if nothing was skipped or rejected, and otherwise with 1.
-- If a notice or the summary can't be written, the run exits with neither of those.
+  time. The five counts that are kept for the summary are right too.
+- A run on a capture exits with 0 only if nothing was skipped or rejected, and with 1 only if something
+  was. It exits with neither if writing a notice or the summary fails, or saving the state does.
 - No row is printed until the table has loaded, and that's the table that is used.
 - All that was read of the capture and of the table is decoded.
 
@@ -174,15 +175,16 @@ about a run that doesn't crash, run out of memory or lose its output.
 - What's saved has one row for each probe, by number: its last accepted packet, or else the row that it
   had. So a damaged or rejected packet never changes what's remembered. With `--probe`, that goes for the
   chosen probe, and no other's row is added or changed.
-- Cutting what was found in two, and carrying the state across, accepts the same packets and ends in the
-  same state as one run. If every run has the same `--probe`, that goes for that probe's packets.
+- Splitting a capture's packets between two runs, and carrying the state across, accepts the same packets
+  and ends in the same state as one run. If both have the same `--probe`, that goes for that probe.
 - In every run, even one that fails, nothing is saved until standard output has been written without a
-  failure, and so have the notices and the summary. Each run with `--state` that ends its report with 0
-  or 1 has saved it.
+  failure, and so have the notices and the summary. Each run on a capture with `--state` that exits with
+  0 or 1 has saved it.
 
 **Where the proofs stop.** These are only tested:
-- That a saved state reads back the same, and that the parts of a cut capture hold the same packets as
-  the whole. Running a capture in parts relies on both.
+- That a saved row has its values in the right columns, so that the state reads back the same, and that
+  the parts of a cut capture hold the same packets as the whole. Running a capture in parts relies on both.
+- That the options on the command line, such as `--state` and `--probe`, are the ones that the run uses.
 - That the state is read from and saved to the path that was given, and that a kill, a power cut or a
   failing disk never leaves it half written, which is left to Stet's `io.save`.
 - Which ids `--probe` takes and refuses, and that a second one is refused. An id that's taken is proved
@@ -190,6 +192,7 @@ about a run that doesn't crash, run out of memory or lose its output.
 - The notice of a new state file, and the check that its folder exists.
 - Reading the files that the command line names, and getting each row and notice to its stream. The
   proofs follow them as far as `write_row` and `tell`, and wouldn't see output that went round those.
+- That a run without `--state` prints its summary, and exits with 3 if any of its rows can't be written.
 - Turning a cell into a date or a decimal number, and writing one out again. The claims use the same
   functions for this as the code does.
 - The header line, and the text of notices, the summary and errors, including the numbers in them.
