@@ -133,8 +133,8 @@ about a run that doesn't crash, run out of memory or lose its output.
 - Every run of 40 bytes that has both marks and the right checksum is found as a packet, whatever is
   around it, and nothing else is. The search always ends, and can't crash.
 - A packet's probe, boot count, sequence number, time and counts are the ones in its bytes.
-- Every other byte is in a stretch of damage, and no stretch holds a byte of an intact packet.
-- Changing any one byte of a packet makes those 40 bytes fail the test. Wider damage is left to the
+- A byte counts as damage just when it's part of no intact packet.
+- Changing any one byte of a packet makes those 40 bytes no longer intact. Wider damage is left to the
   checksum, which random damage passes about one time in four billion. Whatever passes is taken for a
   real packet, even if it overlaps others, and its boot count can get good packets rejected.
 
