@@ -367,3 +367,32 @@ test "the readings that --probe left out still come out of a later run" with sce
     expect_report(with_state, [neighbor_rows], "1 packet accepted, 2 rejected")
   })
 }
+
+test "a decimal comma that makes a scale zero refuses the table" with scenarios {
+  with_capture([], () => {
+    download([fifth])
+    for rest in [
+      ",note\n101,0,2026-01-15,-0.5,0.001,methane\n101,0,2026-04-01,0,0,00102\n",
+      "\n101,0,2026-01-15,-0.5,0.001\n7,3,2026-01-15,1,-0.00e5\n",
+    ] {
+      write_file("table.csv", "{columns}{rest}")
+      expect run_command(with_state) == CommandResult {
+        exit_code: 2,
+        stderr: "gasprobe: table.csv: line 3: scale can't be zero: is there a decimal comma?\n",
+      }
+
+      expect read_file("state.csv") is none
+    }
+  })
+}
+
+test "a zero offset, and a negative or tiny scale, are used" with scenarios {
+  with_capture([], () => {
+    download([Sample { ..fifth, counts: [2816, 12, none, none, none, none, none, none] }])
+    write_file("table.csv", "{columns}\n101,0,2026-01-15,0,-0.001\n101,1,2026-01-15,0.0,1e-30\n")
+    tiny = "0.000000000000000000000000000012"
+    rows = "2026-05-22T07:10:00Z,101,0,-2.816,calibrated,2816,2026-01-15T00:00:00Z,4,5\n"
+      + "2026-05-22T07:10:00Z,101,1,{tiny},calibrated,12,2026-01-15T00:00:00Z,4,5\n"
+    expect_report("capture -c table.csv", [rows], "accepted")
+  })
+}
