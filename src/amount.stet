@@ -39,6 +39,8 @@ fn shifted(units: big.Integer, places: Size) -> big.Integer {
   units.mul(big.Integer.from_int(10).pow(places))
 }
 
+pub fn Amount.is_zero(self) -> Bool { @units.is_zero() }
+
 pub fn Amount.times(self, factor: Int) -> Amount {
   Amount { units: @units.mul_int(factor), places: @places }
 }

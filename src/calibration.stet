@@ -5,7 +5,9 @@ import ./packet { Channel }
 
 pub data Sensor { probe: u32, channel: Channel }
 
-pub data Calibration { effective: Moment, offset: Amount, scale: Amount }
+pub type Scale = Amount where not it.is_zero()
+
+pub data Calibration { effective: Moment, offset: Amount, scale: Scale }
 
 pub fn Calibration.concentration(self, counts: u16) -> Amount {
   // It's counts × scale + offset, with enough places that nothing is rounded.
@@ -14,6 +16,16 @@ pub fn Calibration.concentration(self, counts: u16) -> Amount {
   claim result.scaled_to(places) == counts * @scale.scaled_to(places) + @offset.scaled_to(places)
 
   @scale.times(counts).plus(@offset)
+}
+
+// No calibration hides a change in the gas: different counts give different concentrations.
+pub proof fn counts_always_matter(calibration: Calibration, one: u16, other: u16) {
+  spec places = max(calibration.scale.places, calibration.offset.places)
+
+  require one != other
+
+  claim calibration.concentration(one).scaled_to(places)
+    != calibration.concentration(other).scaled_to(places)
 }
 
 // One sensor's calibrations, oldest first. No two take effect at once, so one is always the latest.
