@@ -23,6 +23,7 @@
 10. A damaged or rejected packet never changes what's remembered.
 11. With `--probe`, I get exactly the rows for that probe that the same run would have given me without it,
     and no others.
+12. No concentration ever comes from a scale of zero.
 
 ## Other rules
 - With `--state`, a listed probe is judged as if its row's packet had come earlier in the capture. The file

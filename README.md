@@ -77,6 +77,8 @@ or a byte-order mark. A file in any other form, or with a probe listed twice, is
   it's rejected until it passes the old numbers.
 - A probe's clock is trusted. One that says 1970 or 2106 gets that date's calibration, or none.
 - A crafted packet that overlaps good ones counts, and can give false readings.
+- A decimal comma in the table is refused if it gives its row a cell too many, or makes the scale zero.
+  Any other can go unnoticed in a row that leaves off a cell: with no note, `1,02` is a scale of 1.
 - Stray quotes in the table can hide a calibration whose date is miswritten.
 - A reading counts as written once the system has taken it. If a power cut or a later command in a pipe
   then loses it, its packet may still be remembered.
@@ -93,6 +95,9 @@ are ignored.
 A date alone begins at midnight UTC. A reading uses the latest row for its probe and channel that was
 in effect at the packet's time, and the output's `calibration` column names that row's date. If
 there's none, the reading is flagged `uncalibrated` and shows only its counts.
+
+A table is refused if any row's scale is zero, even a row that no reading would use. An offset may be zero,
+and a scale may be negative or tiny.
 
 ## Packets
 A capture is packets back to back. Each is 40 bytes, and its numbers are unsigned and big-endian.
@@ -154,6 +159,8 @@ about a run that doesn't crash, run out of memory or lose its output.
 - A reading uses the latest calibration for its own probe and channel that was in effect at its packet's
   time. It goes without one only if none was in effect.
 - A concentration is exactly counts × scale + offset.
+- No concentration comes from a scale of zero. Under any calibration, different counts give different
+  concentrations.
 
 **The report** (src/report.stet, src/main.stet)
 - There's one row for each measured channel of each intact, accepted packet, in order, and no other.

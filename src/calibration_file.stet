@@ -4,7 +4,7 @@
 import csv
 import time
 import ./amount { Amount }
-import ./calibration { Calibration, Sensor, Table }
+import ./calibration { Calibration, Scale, Sensor, Table }
 import ./packet { Channel }
 
 pub table Column | expected: LogLine {
@@ -18,6 +18,7 @@ pub table Column | expected: LogLine {
 pub type Problem =
   | missing_column(Column)
   | bad_cell(line: Size, Column)
+  | zero_scale(line: Size)
   | duplicate(line: Size)
   | hidden_row(line: Size)
 
@@ -26,6 +27,7 @@ Problem is Shown {
     match self {
       :missing_column(column) => "the header has no column named {column.name}"
       :bad_cell(line, column) => "line {line}: {column.name} must be {column.expected}"
+      :zero_scale(line) => "line {line}: scale can't be zero: is there a decimal comma?"
       :duplicate(line) => "line {line}: an earlier row has the same probe, channel and date"
       :hidden_row(line) =>
         "line {line}: a quote isn't closed until a later line, and seems to enclose another row"
@@ -176,7 +178,7 @@ fn Layout.entry(self, row: Row) -> Entry {
   calibration = Calibration {
     effective: row.cell(@effective, :effective, parse_effective),
     offset: row.cell(@offset, :offset, Amount.parse),
-    scale: row.cell(@scale, :scale, Amount.parse),
+    scale: Scale.of(row.cell(@scale, :scale, Amount.parse)) else fail Problem.zero_scale(row.line),
   }
 
   Entry { line: row.line, sensor, calibration }

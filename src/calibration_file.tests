@@ -74,6 +74,14 @@ test "a decimal comma isn't read as two cells" {
   expect parse("{header}7,2,2026-03-01,0,1,5\n") fails csv.ParseError { line: 2, .. }
 }
 
+test "a scale is refused just when its digits are all zeros, however it's written" {
+  digits = each("0", "000", "0.", ".0", "0.000", "1", "010", "0.001", ".10")
+  scale = each("", "-", "+", " ") + digits + each("", "e0", "E5", "e-999", "e+999")
+  is_zero = not digits.has('1')
+  expect problem_in("{header}7,2,2026-03-01,0,1\n9,0,2106-01-01,0,{scale}\n")
+    == if is_zero { some(Problem.zero_scale(3)) } else { none }
+}
+
 test "ditto marks in the notes don't hide a row" {
   text = """
     probe,channel,effective,offset,scale,note
@@ -91,7 +99,8 @@ test "two rows for one moment are refused, however it's written" {
 }
 
 type Few = Int where 0 <= it <= 2
-data Written { probe: Few, channel: Few, day: Few, offset: i8, scale: u8 }
+type Factor = Int where 1 <= it <= 255
+data Written { probe: Few, channel: Few, day: Few, offset: i8, scale: Factor }
 
 // With so few sensors and days, rows often share some of them, and sometimes all.
 test "a table in any order is refused only for a tie" (written: List<Written>, seed: u32) {
@@ -128,7 +137,7 @@ test "a table in any order is refused only for a tie" (written: List<Written>, s
           Moment.from_seconds(day * 86_400),
         )
         expect chosen?.concentration(1000).text()
-          == latest.map(row => "{1000 * Int(row.scale) + row.offset}")
+          == latest.map(row => "{1000 * row.scale + row.offset}")
       }
     }
   }
