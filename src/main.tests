@@ -396,3 +396,11 @@ test "a zero offset, and a negative or tiny scale, are used" with scenarios {
     expect_report("capture -c table.csv", [rows], "accepted")
   })
 }
+
+test "looking at one probe doesn't take it out of the daily run" with scenarios {
+  with_capture([], () => {
+    download([fifth, neighbor, fifth, sixth])
+    expect_report("{with_state} --probe 101", [fifth_row, sixth_row], "repeat")
+    expect_report(with_state, [fifth_row, neighbor_rows, sixth_row], "repeat")
+  })
+}
