@@ -115,6 +115,9 @@ fn run(options: Options) -> report.Tally {
   // The probe that's shown is the one that was asked for, if any was.
   claim before report.decode(_, _, _, chosen, _, _) { chosen == options.probe?.number }
 
+  // Looking at one probe saves nothing, however the run ends.
+  claim if options.probe is not none { io.save never called }
+
   // Nothing is remembered until every reading and notice, and the summary, has been written.
   claim before io.save {
     io.with_stdout returned _ and Stderr.write never returned :failed(_)
