@@ -1,10 +1,7 @@
 # Notes
 
 ## Open questions about the spec
-- **What should a run with both `--probe` and `--state` remember?** Only the chosen probe's packets. The
-  ticket says that the option only chooses which rows are printed, but remembering the other probes would
-  break rule 9: their readings weren't written, and every later run would reject them. The alternative is
-  to save every probe and give up rule 9 for such runs.
+None.
 
 ## Rules that must always hold
 1. A damaged packet never gives me a reading.
@@ -16,20 +13,20 @@
 6. Every reading uses the latest calibration for its own probe and channel that was in effect when
    it was measured.
 7. A reading with no such calibration is flagged, and never shows a concentration.
-8. Cutting a capture between packets, and running the parts in order with one state file, gives exactly
-   the readings and the final file that one run would.
+8. Cutting a capture between packets, and running the parts in order with one state file and no `--probe`,
+   gives exactly the readings and the final file that one run would.
 9. A packet is never remembered unless all its readings were written, and the state file is never left
    half written.
 10. A damaged or rejected packet never changes what's remembered.
 11. With `--probe`, I get exactly the rows for that probe that the same run would have given me without it,
     and no others.
 12. No concentration ever comes from a scale of zero.
+13. A run with `--probe` never changes what a later run gives me.
 
 ## Other rules
 - With `--state`, a listed probe is judged as if its row's packet had come earlier in the capture. The file
-  is saved last, and only by a run that exits with 0 or 1.
-- With `--probe`, no other probe's row in the state file is added or changed, even by a packet that
-  measured no channels, since remembering that one would shut out the unprinted readings before it.
+  is saved last, and only by a run without `--probe` that exits with 0 or 1.
+- With `--probe`, a state file whose folder is missing is still refused, though nothing would be saved.
 - With `--probe`, the notices, the exit code and the counts of packets and damaged bytes are for the whole
   capture. The counts of readings are for the rows that were printed.
 - An accepted packet that's more than one ahead within its boot gets a notice of how many are missing.
@@ -38,7 +35,7 @@
 - A state file may have empty lines before its header. One that has nothing else is empty.
 - A number in a state file may have leading zeros. Quotes, spaces, signs, a header in capitals and a row of
   only commas are refused there, though the calibration table allows them.
-- A run that's refused doesn't say that it's starting a new state file.
+- A run that's refused doesn't say that it's starting a new state file, or that there's none yet.
 - A packet's time plays no part in whether it's fresh, so a probe's clock may be set back.
 - A packet that measured no channels is judged like any other, and gives no rows.
 - A negative concentration is printed as it is.

@@ -42,12 +42,14 @@ to 4294967295, in digits alone.
 The notices, the exit code and the counts of packets and damaged bytes are still for the whole capture.
 The summary's last two counts are for the rows that were printed.
 
-With `--state`, only that probe is remembered, so a later run on the same capture still gives the other
-probes' readings. The rows that were printed won't come out again, so add them to your records. To take a
-copy for a plot, before or after the daily run, leave `--state` out.
+A run with `--probe` never creates or changes the state file, so the daily run still gives every reading.
+With `--state`, it reads the file as usual, and shows just the readings that haven't come out yet. If the
+file doesn't exist, it says `no state file yet`. To see readings that the daily run has already given,
+leave `--state` out.
 
 ## The daily routine
-Downloads overlap, so give every run the same `--state` file, and each reading comes out once:
+Downloads overlap, so give every run the same `--state` file, and each reading comes out once. What's said
+here about saving is for runs without `--probe`.
 
     tmp/main 03-02.bin -c calibration.csv --state state.csv > 03-02.csv 2> 03-02.log
 
@@ -180,13 +182,13 @@ about a run that doesn't crash, run out of memory or lose its output.
 - If a state file is accepted, each of its rows is loaded under its own probe, nothing else is, and the
   capture starts from that. A file that can't be read is never taken for a new one, unless it's missing.
 - What's saved has one row for each probe, by number: its last accepted packet, or else the row that it
-  had. So a damaged or rejected packet never changes what's remembered. With `--probe`, that goes for the
-  chosen probe, and no other's row is added or changed.
+  had. So a damaged or rejected packet never changes what's remembered.
+- A run with `--probe` saves nothing, however it ends.
 - Splitting a capture's packets between two runs, and carrying the state across, accepts the same packets
-  and ends in the same state as one run. If both have the same `--probe`, that goes for that probe.
+  and ends in the same state as one run.
 - In every run, even one that fails, nothing is saved until standard output has been written without a
-  failure, and so have the notices and the summary. Each run on a capture with `--state` that exits with
-  0 or 1 has saved it.
+  failure, and so have the notices and the summary. Each run on a capture with `--state` and no
+  `--probe` that exits with 0 or 1 has saved it.
 
 **Where the proofs stop.** These are only tested:
 - That a saved row has its values in the right columns, so that the state reads back the same, and that
@@ -196,10 +198,10 @@ about a run that doesn't crash, run out of memory or lose its output.
   failing disk never leaves it half written, which is left to Stet's `io.save`.
 - Which ids `--probe` takes and refuses, and that a second one is refused. An id that's taken is proved
   to be the number that its digits spell.
-- The notice of a new state file, and the check that its folder exists.
+- The notices that there's no state file, and the check that its folder exists.
 - Reading the files that the command line names, and getting each row and notice to its stream. The
   proofs follow them as far as `write_row` and `tell`, and wouldn't see output that went round those.
-- That a run without `--state` prints its summary, and exits with 3 if any of its rows can't be written.
+- That a run that saves nothing prints its summary, and exits with 3 if any of its rows can't be written.
 - Turning a cell into a date or a decimal number, and writing one out again. The claims use the same
   functions for this as the code does.
 - The header line, and the text of notices, the summary and errors, including the numbers in them.
@@ -212,4 +214,5 @@ about a run that doesn't crash, run out of memory or lose its output.
 test/season.py checks every line of output for 100,000 simulated packets against an independent model.
 It has damage, rollovers, restarts, jumps of about half the range, clocks that are set back, and
 calibrations with times of day and zones. It then runs that capture in parts, and checks each part's
-readings, silent probes and state file. Last, it takes two probes' readings in turn with `--probe`.
+readings, silent probes and state file. Last, it looks at two probes in turn with `--probe`, and checks that
+the daily run still gives every reading.

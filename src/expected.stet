@@ -164,26 +164,6 @@ pub proof fn choosing_only_leaves_out_other_probes(accepted: [Packet], probe: u3
   claim shown(accepted, none) == accepted
 }
 
-// The chosen probe is remembered as in a whole run, and any other stays where it began.
-pub proof fn hidden_probes_are_not_remembered(
-  known: State,
-  accepted: [Packet],
-  only: u32?,
-  probe: u32,
-) {
-  decreases accepted.size
-  claim last_packet(known, shown(accepted, only), probe)
-    == if only is none or only == probe {
-      last_packet(known, accepted, probe)
-    } else {
-      known.get(probe)
-    }
-
-  if accepted.size > 0 {
-    hidden_probes_are_not_remembered(known, accepted[..accepted.size - 1], only, probe)
-  }
-}
-
 // Going on from the state that a first part left accepts the same packets as one run over both
 // parts, and ends in the same state.
 pub proof fn cutting_changes_nothing(
@@ -207,29 +187,5 @@ pub proof fn cutting_changes_nothing(
 
   if second.size > 0 {
     cutting_changes_nothing(known, first, carried, second[..second.size - 1])
-  }
-}
-
-// The same goes for the rows and the state of runs that all choose one probe, whatever was carried
-// for the others.
-pub proof fn cutting_changes_nothing_for_one_probe(
-  known: State,
-  first: [Piece],
-  carried: State,
-  second: [Piece],
-  probe: u32,
-) {
-  spec whole = accepted(known, first + second)
-
-  require carried.get(probe) == last_packet(known, accepted(known, first), probe)
-
-  decreases second.size
-
-  claim shown(whole, probe)
-    == shown(accepted(known, first), probe) + shown(accepted(carried, second), probe)
-  claim last_packet(known, whole, probe) == last_packet(carried, accepted(carried, second), probe)
-
-  if second.size > 0 {
-    cutting_changes_nothing_for_one_probe(known, first, carried, second[..second.size - 1], probe)
   }
 }

@@ -18,7 +18,7 @@ data Options {
   capture: cli.FileOrDash,
   calibration: cli.File,  // a CSV file with the columns probe, channel, effective, offset and scale
   state: cli.File?,  // a file that carries each probe's last accepted packet on to the next run
-  probe: ProbeId?,  // print only this probe's readings, and with --state, remember only this probe
+  probe: ProbeId?,  // print only this probe's readings, and never create or change the state file
 }
 
 Options is cli.Cli {
@@ -136,12 +136,16 @@ fn run(options: Options) -> report.Tally {
     fail Failure.bad_input("{e}")
   }
 
+  only = options.probe?.number
+
   // A lost notice fails the run only at its end, so that it costs no readings.
-  is_new = options.state is not none and saved is none
-  is_start_told = if is_new { print_notice("starting a new state file") } else { true }
+  var is_start_told = true
+  if options.state is not none and saved is none {
+    notice = if only is none { "starting a new state file" } else { "no state file yet" }
+    if not print_notice(notice) { is_start_told = false }
+  }
 
   known = saved else Map()
-  only = options.probe?.number
   var outcome = Outcome { tally: report.Tally {}, state: Map() }, is_all_told = true
   io.with_stdout(write => {
     (outcome, is_all_told) = print_report(capture, calibrations, known, only, write)
@@ -153,7 +157,7 @@ fn run(options: Options) -> report.Tally {
   if not (is_start_told and is_all_told) { fail Failure.write_failed("the notices are incomplete") }
 
   // This has to come last, or a packet could be remembered whose readings were lost.
-  if options.state is some(file) {
+  if only is none and options.state is some(file) {
     io.save(file.path(), state_file.format(outcome.state)) catch e {
       fail Failure.write_failed("the state couldn't be saved: {e}")
     }
@@ -200,9 +204,13 @@ fn main() -> u8 {
   claim if Stderr.write returned :failed(_) { result >= 2 }
   claim never uses Log except [Stderr.write, cli.report, report_error]
 
-  // The state is saved by just the runs that have a state file and finish, and only ever whole.
+  // The state is saved by just the runs that have a state file, show every probe and finish, and
+  // only ever whole.
   claim if io.save returned _ { result <= 1 }
-  claim every run(given) returned _ { (given.state is not none) == (io.save returned _) }
+  claim every run(given) returned _ {
+    (given.state is not none and given.probe is none) == (io.save returned _)
+  }
+
   claim never uses files except [files.read, io.save, file_details.with_parent]
 
   options = cli.read<Options>("gasprobe", reject_repeats: true) catch e { return cli.report(e) }

@@ -163,8 +163,10 @@ test "a state file that can't be used exits with 2, and prints no readings" with
       ("folder", `"folder": it's a folder`),
       ("x/state.csv", "x/state.csv: can't open its folder: no such file or folder"),
     ] {
-      expect run_command("capture -c table.csv --state {path}")
-        == CommandResult { exit_code: 2, stderr: "gasprobe: {message}\n" }
+      for look in ["", " --probe 7"] {
+        expect run_command("capture -c table.csv --state {path}{look}")
+          == CommandResult { exit_code: 2, stderr: "gasprobe: {message}\n" }
+      }
     }
 
     expect read_file("bad.csv") == "{earlier_state}8,1,0\n"
@@ -347,24 +349,28 @@ test "a probe id that isn't just digits, is too large or comes twice is refused"
   })
 }
 
-test "--probe carries its own probe on in the state file" with scenarios {
+test "--probe goes by the state file, and leaves it as it was" with scenarios {
   with_capture([], () => {
+    download([fifth, neighbor, sixth])
+    untidy = "{state_header}\n101,4,5,2026-05-22T07:10:00Z\r\n"
+    write_file("state.csv", untidy)
+    expect_report("{with_state} --probe 101", [sixth_row], "repeat")
+    expect read_file("state.csv") == untidy
+
     download([fifth, sixth, seventh])
-    write_file("state.csv", "{state_header}101,4,5,2026-05-22T07:10:00Z\n")
     expect_report("{with_state} --probe 101", [sixth_row, seventh_row], "repeat")
-    expect read_file("state.csv") == "{state_header}101,4,7,2026-05-22T08:10:00Z\n"
   })
 }
 
-test "the readings that --probe left out still come out of a later run" with scenarios {
-  with_capture([], () => {
-    download([fifth, neighbor, sixth])
-    listed = each("", "102,1,76,2026-05-22T07:10:00Z\n")
-    if not listed.is_empty() { write_file("state.csv", "{state_header}{listed}") }
-    expect_report("{with_state} --probe 101", [fifth_row, sixth_row], "3 packets accepted")
-    expect read_file("state.csv") == "{state_header}101,4,6,2026-05-22T07:40:00Z\n{listed}"
+test "--probe says that there's no state file yet, and doesn't make one" with scenarios {
+  with_capture(Sample {}.bytes(), () => {
+    expect run_command("{with_state} --probe 7") == CommandResult {
+      stdout: "{header}{row}",
+      stderr: "no state file yet\n"
+        + "1 packet accepted, 0 rejected, 0 damaged bytes skipped; 1 reading, 0 uncalibrated\n",
+    }
 
-    expect_report(with_state, [neighbor_rows], "1 packet accepted, 2 rejected")
+    expect read_file("state.csv") is none
   })
 }
 
@@ -400,6 +406,10 @@ test "a zero offset, and a negative or tiny scale, are used" with scenarios {
 test "looking at one probe doesn't take it out of the daily run" with scenarios {
   with_capture([], () => {
     download([fifth, neighbor, fifth, sixth])
+    if each(false, true) {
+      write_file("state.csv", "{state_header}102,1,76,2026-05-22T07:10:00Z\n")
+    }
+
     expect_report("{with_state} --probe 101", [fifth_row, sixth_row], "repeat")
     expect_report(with_state, [fifth_row, neighbor_rows, sixth_row], "repeat")
   })

@@ -42,7 +42,7 @@ pub data Outcome { tally: Tally, state: State }
 // Passes the lines of a CSV file to `write`, and a sentence to `notify` for each stretch of damage,
 // rejected packet, restart and gap. Both come in the capture's order. Then it names the silent
 // probes. If `only` names a probe, the others are judged and told of as usual, but have no rows
-// written and aren't remembered.
+// written, so the outcome's state mustn't be saved.
 pub fn decode<E>(
   bytes: [u8],
   calibrations: Table,
@@ -74,10 +74,10 @@ pub fn decode<E>(
   // A capture is never called clean if anything in it was left out.
   claim if succeeds { result.tally.is_clean() == (accepted.size == pieces.size) }
 
-  // Each probe ends at its last packet that had its rows written, or where it began if none did.
+  // Each probe ends at its last accepted packet, or where it began if it had none.
   claim if succeeds {
     every probe: u32 {
-      result.state.get(probe) == expected.last_packet(known, shown, probe)
+      result.state.get(probe) == expected.last_packet(known, accepted, probe)
     }
   }
 
@@ -151,26 +151,7 @@ pub fn decode<E>(
     tell(:silent(entry.key, entry.value.measured_at), notify)
   }
 
-  prove every probe: u32 {
-    expected.last_packet(known, shown, probe)
-      == if only is none or only == probe {
-        tracker.last_accepted.get(probe)
-      } else {
-        known.get(probe)
-      }
-  } by {
-    expected.hidden_probes_are_not_remembered(known, accepted, only, probe)
-  }
-
-  Outcome { tally, state: state_to_remember(known, tracker.last_accepted, only) }
-}
-
-// A probe whose rows were left out stays where it began, so that a later run can still give them.
-fn state_to_remember(known: State, take reached: State, only: u32?) -> State {
-  probe = only else return reached
-  var state = known
-  if reached.get(probe) is some(last) { state[probe] = last }
-  state
+  Outcome { tally, state: tracker.last_accepted }
 }
 
 fn write_rows<E>(found: Packet, calibrations: Table, write: fn([u8]) fails E, edit tally: Tally) {

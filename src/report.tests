@@ -163,14 +163,6 @@ test "with one probe chosen, only its readings are printed and counted" {
     == Tally { accepted: 3, rejected: 1, damaged_bytes: 1, readings: 1, uncalibrated: 1 }
 }
 
-test "a probe that wasn't chosen isn't remembered, even by a packet with no channels" {
-  listed = Sample { probe: 8 }
-  empty = Sample { probe: 8, sequence: 2, counts: [none; 8] }
-  samples = [Sample { probe: 8, sequence: 1 }, empty, Sample {}, Sample { probe: 9 }]
-  output = output_of(capture_of(samples), state_of([listed]), only: 7)
-  expect output.notices == [] and output.state == state_of([listed, Sample {}])
-}
-
 type Few = Int where 0 <= it <= 3
 data Sent { probe: Few, boot: Few, quarters: Few, steps: Few, seconds: u32, is_cut_after: Bool }
 
@@ -181,23 +173,22 @@ fn Sent.sample(self) -> Sample {
 }
 
 test "a capture in parts gives the same rows and state as the whole" (arrivals: List<Sent>) {
-  only = each(none, some(u32(7)))
   var rows = List<Text>(), state: State = Map(), part = List<Sample>()
   for index, sent in arrivals {
     part.push(sent.sample())
     if sent.is_cut_after or index == arrivals.size - 1 {
-      output = output_of(capture_of(part), state, only)
+      output = output_of(capture_of(part), state)
       rows += output.rows
       state = output.state
       part.clear()
     }
   }
 
-  whole = output_of(capture_of(arrivals.map(sent => sent.sample())), only: only)
+  whole = output_of(capture_of(arrivals.map(sent => sent.sample())))
   expect rows == whole.rows and state == whole.state
 }
 
-test "one probe's rows are the same as in a whole run, and the next run gives the rest" (
+test "one probe's rows are the same as in a whole run" (
   earlier: List<Sent>,
   arrivals: List<Sent>,
   chosen: Few,
@@ -215,9 +206,7 @@ test "one probe's rows are the same as in a whole run, and the next run gives th
     uncalibrated: alone.rows.count(row => row.contains("uncalibrated")),
   }
 
-  expect alone.state.get(probe) == whole.state.get(probe)
-  expect output_of(bytes, alone.state).rows.filter(row => not is_from(row, probe))
-    == whole.rows.filter(row => not is_from(row, probe))
+  expect alone.state == whole.state
 }
 
 fn is_from(row: Str, probe: u32) -> Bool { row.split(',').get(1) == "{probe}" }

@@ -258,10 +258,9 @@ def check_parts(rows, cuts):
     assert seen["silent"] >= 10
 
 
-def check_one_probe_at_a_time(rows, notices, last_accepted):
-    """Each run takes one probe's readings, and leaves the others' for the runs after it."""
+def check_one_probe_at_a_time(rows, notices):
+    """Each run takes one probe's readings, and leaves them all for the daily run."""
     header, *readings = rows
-    remembered = {}
     for probe in [STEADY[1], JUMPY[-1]]:
         own = [row for row in readings if row.split(",")[1] == str(probe)]
         command = command_with_state("capture.bin") + ["--probe", str(probe)]
@@ -269,14 +268,11 @@ def check_one_probe_at_a_time(rows, notices, last_accepted):
         expect_lines(result.stdout, [header] + own)
         assert own and result.returncode == 1
 
-        if not remembered:
-            packets = notices[-1].split("; ")[0]
-            uncalibrated = sum(",uncalibrated," in row for row in own)
-            summary = f"{packets}; {len(own):,} readings, {uncalibrated:,} uncalibrated"
-            expect_lines(result.stderr, ["starting a new state file", *notices[:-1], summary])
-
-        remembered[probe] = last_accepted[probe]
-        expect_state(remembered)
+        packets = notices[-1].split("; ")[0]
+        uncalibrated = sum(",uncalibrated," in row for row in own)
+        summary = f"{packets}; {len(own):,} readings, {uncalibrated:,} uncalibrated"
+        expect_lines(result.stderr, ["no state file yet", *notices[:-1], summary])
+        assert not os.path.exists("state.csv")
 
 
 def main():
@@ -305,13 +301,11 @@ def main():
     check_parts(rows, cuts)
 
     os.remove("state.csv")
+    check_one_probe_at_a_time(rows, notices)
     result = subprocess.run(command_with_state("capture.bin"), capture_output=True, text=True)
     expect_lines(result.stdout, rows)
     expect_lines(result.stderr, ["starting a new state file"] + notices)
     expect_state(cuts[-1].last_accepted)
-
-    os.remove("state.csv")
-    check_one_probe_at_a_time(rows, notices, cuts[-1].last_accepted)
 
 
 main()
