@@ -414,3 +414,18 @@ test "looking at one probe doesn't take it out of the daily run" with scenarios 
     expect_report(with_state, [fifth_row, neighbor_rows, sixth_row], "repeat")
   })
 }
+
+const cut_notice = "the table's last line has no line ending: it may be cut short\n"
+
+test "a table that's cut inside its last number is used, with a notice" with scenarios {
+  with_capture([], () => {
+    download([fifth])
+    write_file("table.csv", "{columns}\n101,0,2026-01-01,0,1.02")
+    expect run_command("capture -c table.csv") == CommandResult {
+      exit_code: 1,
+      stdout: "{header}2026-05-22T07:10:00Z,101,0,2872.32,calibrated,2816,2026-01-01T00:00:00Z,4,5\n",
+      stderr: "{cut_notice}byte 0: damaged: skipped 1 byte with no intact packet\n"
+        + "1 packet accepted, 0 rejected, 1 damaged byte skipped; 1 reading, 0 uncalibrated\n",
+    }
+  })
+}
