@@ -429,3 +429,22 @@ test "a table that's cut inside its last number is used, with a notice" with sce
     }
   })
 }
+
+test "wherever a table is cut, I'm told, unless it's just after a line ending" with scenarios {
+  with_capture(Sample {}.bytes(), () => {
+    whole =
+      "{columns}\n7,0,2025-01-01,-1,2\r\n \n7,0,2026-01-01,0,\"1.02e-3\"\n7,1,2026-01-01,0,1.5e3\n"
+    for size in 0..=whole.size {
+      kept = whole[..size]
+      write_file("table.csv", kept)
+      result = run_command("capture -c table.csv")
+      if result.exit_code == 2 {
+        expect result.stdout == "" and not result.stderr.contains(cut_notice)
+        expect not kept.ends_with("\n")
+      } else {
+        expect result.exit_code == 0
+        expect result.stderr.starts_with(cut_notice) == not kept.ends_with("\n")
+      }
+    }
+  })
+}
