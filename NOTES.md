@@ -43,6 +43,8 @@ None.
 - Uncalibrated readings and restarts don't change the exit code. An empty capture is clean.
 - If standard error can't be written, all the readings are still printed before the run exits with 3.
 - A run takes one table, and a second `--calibration` is refused.
+- The notice that the table may be cut short comes after any that there's no state file, and before all the
+  others. A refused run doesn't give it. A last line that's blank, or ends with just a carriage return, gets it too.
 - One bad row refuses the whole table, before any reading is printed. A table may have no rows.
 - A table is refused if two rows have the same probe, channel and date.
 - A table is refused if a cell has a line break, four or more commas, and a date by itself between those,

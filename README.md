@@ -81,6 +81,7 @@ or a byte-order mark. A file in any other form, or with a probe listed twice, is
 - A crafted packet that overlaps good ones counts, and can give false readings.
 - A decimal comma in the table is refused if it gives its row a cell too many, or makes the scale zero.
   Any other can go unnoticed in a row that leaves off a cell: with no note, `1,02` is a scale of 1.
+- A table that's cut just after a line ending can't be noticed.
 - Stray quotes in the table can hide a calibration whose date is miswritten.
 - A reading counts as written once the system has taken it. If a power cut or a later command in a pipe
   then loses it, its packet may still be remembered.
@@ -100,6 +101,11 @@ there's none, the reading is flagged `uncalibrated` and shows only its counts.
 
 A table is refused if any row's scale is zero, even a row that no reading would use. An offset may be zero,
 and a scale may be negative or tiny.
+
+A table that doesn't end with a line feed is still used, since some editors leave that off. But its last
+number may have lost its end, so it gets a notice, which changes neither the summary nor the exit code:
+
+    the table's last line has no line ending: it may be cut short
 
 ## Packets
 A capture is packets back to back. Each is 40 bytes, and its numbers are unsigned and big-endian.
@@ -199,6 +205,7 @@ about a run that doesn't crash, run out of memory or lose its output.
 - Which ids `--probe` takes and refuses, and that a second one is refused. An id that's taken is proved
   to be the number that its digits spell.
 - The notices that there's no state file, and the check that its folder exists.
+- That a table gets its notice just when it doesn't end with a line feed.
 - Reading the files that the command line names, and getting each row and notice to its stream. The
   proofs follow them as far as `write_row` and `tell`, and wouldn't see output that went round those.
 - That a run that saves nothing prints its summary, and exits with 3 if any of its rows can't be written.

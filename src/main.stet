@@ -48,7 +48,8 @@ ProbeId is FromText {
 // The ways that a run can fail. Each one holds the message for the user.
 type Failure = bad_input(Text) | write_failed(Text)
 
-fn read_table(file: cli.File) -> Table {
+// Also returns whether its last line has a line ending.
+fn read_table(file: cli.File) -> (Table, Bool) {
   claim before calibration_file.parse(text) {
     last io.Reader.read_all returned contents and text == contents.utf8_lossy()
   }
@@ -57,7 +58,11 @@ fn read_table(file: cli.File) -> Table {
 
   // A spreadsheet may save a column of notes in another encoding. A cell that matters can't be
   // misread this way, since a replacement character is part of no number or date.
-  calibration_file.parse(bytes.utf8_lossy()) catch e { fail Failure.bad_input("{file}: {e}") }
+  calibrations = calibration_file.parse(bytes.utf8_lossy()) catch e {
+    fail Failure.bad_input("{file}: {e}")
+  }
+
+  (calibrations, bytes.ends_with("\n"))
 }
 
 // Returns none if the file has yet to be made.
@@ -130,7 +135,7 @@ fn run(options: Options) -> report.Tally {
       and text == state_file.format(decoded.state)
   }
 
-  calibrations = read_table(options.calibration)
+  (calibrations, is_table_ended) = read_table(options.calibration)
   saved = if options.state is some(file) { read_state(file.path()) } else { none }
   capture = io.reader_or_stdin(options.capture.path()).read_all() catch e {
     fail Failure.bad_input("{e}")
@@ -142,6 +147,11 @@ fn run(options: Options) -> report.Tally {
   var is_start_told = true
   if options.state is not none and saved is none {
     notice = if only is none { "starting a new state file" } else { "no state file yet" }
+    if not print_notice(notice) { is_start_told = false }
+  }
+
+  if not is_table_ended {
+    notice = "the table's last line has no line ending: it may be cut short"
     if not print_notice(notice) { is_start_told = false }
   }
 

@@ -448,3 +448,27 @@ test "wherever a table is cut, I'm told, unless it's just after a line ending" w
     }
   })
 }
+
+test "the table's notice follows the state's, and isn't given by a run that's refused"
+    with scenarios {
+  with_capture([], () => {
+    write_file("table.csv", "{columns}\n101,0,2026-01-15,-0.5,0.001")
+    summary =
+      "0 packets accepted, 0 rejected, 0 damaged bytes skipped; 0 readings, 0 uncalibrated\n"
+    for (look, first) in [
+      (" --probe 101", "no state file yet\n"),
+      ("", "starting a new state file\n"),
+    ] {
+      expect run_command("{with_state}{look}")
+        == CommandResult { stdout: header, stderr: "{first}{cut_notice}{summary}" }
+    }
+
+    expect read_file("state.csv") == state_header
+
+    write_file("empty.csv", "")
+    for arguments in ["x -c table.csv", "capture -c table.csv --state empty.csv"] {
+      result = run_command(arguments)
+      expect result.exit_code == 2 and result.stderr.lines().size == 1
+    }
+  })
+}

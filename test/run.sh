@@ -45,6 +45,11 @@ if [ -w /dev/full ]; then
   expect_exit 3 sh -c '"$PROGRAM" capture.bin -c calibration.csv 2> /dev/full'
   diff expected out
 
+  printf %s "$(cat calibration.csv)" > unended.csv
+  expect_exit 3 sh -c '"$PROGRAM" capture.bin -c unended.csv --state state.csv 2> /dev/full'
+  diff expected out
+  test ! -e state.csv
+
   # Nothing is remembered if either stream was lost.
   for loss in '> /dev/full' '2> /dev/full' '>&-' '2>&-'; do
     expect_exit 3 sh -c '"$PROGRAM" capture.bin -c calibration.csv --state state.csv '"$loss"
