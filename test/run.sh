@@ -74,6 +74,12 @@ probe,boot,sequence,time
 102,1,77,2026-03-02T00:10:30Z
 END
 
+# Saving would replace the readings, if they were sent to the state file.
+echo probe,boot,sequence,time > s.csv
+expect_exit 2 sh -c '"$PROGRAM" capture.bin -c calibration.csv --state s.csv >> s.csv'
+expect_text err 's.csv: standard output goes to the state file'
+echo probe,boot,sequence,time | diff - s.csv
+
 expect_exit 2 "$PROGRAM" missing -c calibration.csv
 expect_text err 'no such file or folder'
 
