@@ -1,0 +1,80 @@
+#!/usr/bin/env python3
+"""Gives one file two jobs in a run of $PROGRAM, under each kind of name that it could have."""
+import itertools
+import os
+import shutil
+import subprocess
+from pathlib import Path
+
+EXAMPLES = Path(__file__).resolve().parent.parent / "examples"
+STATE = b"probe,boot,sequence,time\n101,3,0,2026-02-01T00:00:00Z\n"
+INPUTS = ["capture.bin", "-c", "calibration.csv"]
+LOOKS = [[], ["--probe", "101"]]
+
+
+def run(arguments, **streams):
+    streams = {"stdout": subprocess.PIPE, "stderr": subprocess.PIPE, **streams}
+    return subprocess.run([os.environ["PROGRAM"], *arguments], timeout=60, **streams)
+
+
+def names_of(file):
+    return [file, f"./{file}", os.path.abspath(file), f"here/{file}", f"soft-{file}", f"hard-{file}"]
+
+
+def make_files():
+    for file in ["capture.bin", "calibration.csv"]:
+        shutil.copyfile(EXAMPLES / file, file)
+    Path("state.csv").write_bytes(STATE)
+    os.symlink(".", "here")
+    for file in ["capture.bin", "calibration.csv", "state.csv"]:
+        os.symlink(file, f"soft-{file}")
+        os.link(file, f"hard-{file}")
+
+
+def check_output_to_the_state():
+    """Whether the shell appends with >> or empties the file with >, the run is refused."""
+    for streams, mode, look in itertools.product(
+        [["stdout"], ["stderr"], ["stdout", "stderr"]], ["ab", "wb"], LOOKS
+    ):
+        for name in names_of("state.csv") + [f"/dev/{stream}" for stream in streams]:
+            Path("state.csv").write_bytes(STATE)
+            with open("state.csv", mode) as file:
+                before = Path("state.csv").read_bytes()
+                result = run([*INPUTS, "--state", name, *look], **dict.fromkeys(streams, file))
+
+            case = f"{streams} to {name}, {mode}, {look}: exit code {result.returncode}"
+            assert result.returncode == 2 and not result.stdout, case
+            if "stderr" not in streams:
+                message = f"gasprobe: {name}: standard output goes to the state file\n"
+                assert result.stderr.decode() == message, case
+                added = ""
+            elif look:
+                added = ""
+            else:
+                added = f"gasprobe: {name}: standard error goes to the state file: delete this line\n"
+            assert Path("state.csv").read_bytes() == before + added.encode(), case
+
+
+def check_look_with_another_fault():
+    """No other refusal gets into the state file first."""
+    Path("state.csv").write_bytes(STATE)
+    for inputs in [["x", "-c", "calibration.csv"], ["capture.bin", "-c", "capture.bin"]]:
+        with open("state.csv", "ab") as file:
+            result = run([*inputs, "--state", "state.csv", "--probe", "101"], stderr=file)
+        assert result.returncode == 2 and Path("state.csv").read_bytes() == STATE, inputs
+
+
+def check_output_to_a_copy():
+    """Another file is fine, even with the same contents, and with both streams in it."""
+    for path in ["copy.csv", "own.csv"]:
+        Path(path).write_bytes(STATE)
+    with open("copy.csv", "ab") as file:
+        result = run([*INPUTS, "--state", "own.csv"], stdout=file, stderr=file)
+    assert result.returncode == 1 and Path("own.csv").read_bytes() != STATE
+    assert Path("copy.csv").read_text().count("calibrated,") == 6
+
+
+make_files()
+check_output_to_the_state()
+check_look_with_another_fault()
+check_output_to_a_copy()
