@@ -1,7 +1,10 @@
 # Notes
 
 ## Open questions about the spec
-None.
+- **Where should a run say that standard error goes to the state file?** The ticket has it name the file, and
+  standard error is the only place for that. So the message lands in the state file, which is then refused
+  until that line is deleted. With `--probe` that would break rule 13, so such a run exits with 2 and says
+  nothing. The alternative is for every such run to say nothing, and leave the file usable.
 
 ## Rules that must always hold
 1. A damaged packet never gives me a reading.
@@ -15,8 +18,8 @@ None.
 7. A reading with no such calibration is flagged, and never shows a concentration.
 8. Cutting a capture between packets, and running the parts in order with one state file and no `--probe`,
    gives exactly the readings and the final file that one run would.
-9. A packet is never remembered unless all its readings were written, and the state file is never left
-   half written.
+9. A packet is never remembered unless all its readings were written, and saving never destroys them. The
+   state file is never left half written.
 10. A damaged or rejected packet never changes what's remembered.
 11. With `--probe`, I get exactly the rows for that probe that the same run would have given me without it,
     and no others.

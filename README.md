@@ -72,6 +72,10 @@ day, that notice means that the path is wrong. The file has each probe's last ac
 You may edit it, and deleting a row forgets that probe. Rows may be in any order, with empty lines, CRLF
 or a byte-order mark. A file in any other form, or with a probe listed twice, is refused.
 
+A run is refused if its standard output or standard error goes to the state file, under any name, since
+saving would destroy what it had printed. If it's standard error, the refusal lands in that file, so delete
+that line before the next run. With `--probe`, it says nothing, so as to leave the file alone.
+
 ## Limits
 - Captures go in order, one run at a time. An older capture's packets are rejected, and nothing stops
   two runs at once from giving the same readings or undoing each other's save.
@@ -84,7 +88,9 @@ or a byte-order mark. A file in any other form, or with a probe listed twice, is
 - A table that's cut just after a line ending can't be noticed.
 - Stray quotes in the table can hide a calibration whose date is miswritten.
 - A reading counts as written once the system has taken it. If a power cut or a later command in a pipe
-  then loses it, its packet may still be remembered.
+  then loses it, its packet may still be remembered. That includes `| tee -a` into the state file.
+- The shell's `>` empties a file before the run can refuse it, even the state file. A command line that's
+  refused for its options is told so on standard error, wherever that goes.
 
 ## The calibration table
 It's a CSV file with these columns, in any order. Its rows may be in any order too, and other columns
@@ -205,6 +211,7 @@ about a run that doesn't crash, run out of memory or lose its output.
 - Which ids `--probe` takes and refuses, and that a second one is refused. An id that's taken is proved
   to be the number that its digits spell.
 - The notices that there's no state file, and the check that its folder exists.
+- That a run is refused if its output goes to the state file. test/same_file.py tries each kind of name.
 - That a table gets its notice just when it doesn't end with a line feed.
 - Reading the files that the command line names, and getting each row and notice to its stream. The
   proofs follow them as far as `write_row` and `tell`, and wouldn't see output that went round those.

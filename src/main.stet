@@ -45,8 +45,27 @@ ProbeId is FromText {
   }
 }
 
-// The ways that a run can fail. Each one holds the message for the user.
-type Failure = bad_input(Text) | write_failed(Text)
+// The ways that a run can fail, with the message for the user if there's anywhere to print it.
+type Failure = bad_input(Text) | write_failed(Text) | refused_silently
+
+// Saving the state would replace whatever had been printed into its file.
+fn check_outputs(options: Options) {
+  file = options.state else return
+
+  // Any refusal would be printed into the file too, and a run with --probe must never change it.
+  if is_same_file(file.path(), "/dev/stderr") {
+    if options.probe is not none { fail Failure.refused_silently }
+    fail Failure.bad_input("{file}: standard error goes to the state file: delete this line")
+  }
+
+  if is_same_file(file.path(), "/dev/stdout") {
+    fail Failure.bad_input("{file}: standard output goes to the state file")
+  }
+}
+
+fn is_same_file(first: Path, second: Path) -> Bool {
+  io.is_same_file(first, second) catch e { fail Failure.bad_input("{e}") }
+}
 
 // Also returns whether its last line has a line ending.
 fn read_table(file: cli.File) -> (Table, Bool) {
@@ -135,6 +154,7 @@ fn run(options: Options) -> report.Tally {
       and text == state_file.format(decoded.state)
   }
 
+  check_outputs(options)
   (calibrations, is_table_ended) = read_table(options.calibration)
   saved = if options.state is some(file) { read_state(file.path()) } else { none }
   capture = io.reader_or_stdin(options.capture.path()).read_all() catch e {
@@ -228,6 +248,7 @@ fn main() -> u8 {
     return match failure {
       :bad_input(message) => report_error(2, message)
       :write_failed(message) => report_error(3, message)
+      :refused_silently => 2
     }
   }
 
