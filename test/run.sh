@@ -37,6 +37,14 @@ expect_text err '4 packets accepted, 2 rejected, 17 damaged bytes skipped; 6 rea
 cat capture.bin | expect_exit 1 "$PROGRAM" - -c calibration.csv
 diff expected out
 
+cat calibration.csv | expect_exit 1 "$PROGRAM" capture.bin -c /dev/stdin
+diff expected out
+
+# The table would use up the pipe, and leave an empty capture.
+cat calibration.csv | expect_exit 2 "$PROGRAM" - -c /dev/stdin
+expect_text err 'the capture and the table are the same file or stream'
+test ! -s out
+
 if [ -w /dev/full ]; then
   expect_exit 3 sh -c '"$PROGRAM" capture.bin -c calibration.csv > /dev/full'
   expect_text err 'the output is incomplete'
