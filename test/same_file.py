@@ -2,13 +2,16 @@
 """Gives one file two jobs in a run of $PROGRAM, under each kind of name that it could have."""
 import itertools
 import os
+import pty
 import shutil
+import socket
 import subprocess
 from pathlib import Path
 
 EXAMPLES = Path(__file__).resolve().parent.parent / "examples"
 STATE = b"probe,boot,sequence,time\n101,3,0,2026-02-01T00:00:00Z\n"
 INPUTS = ["capture.bin", "-c", "calibration.csv"]
+FILES = {"capture": "capture.bin", "table": "calibration.csv", "state file": "state.csv"}
 LOOKS = [[], ["--probe", "101"]]
 
 
@@ -26,7 +29,8 @@ def make_files():
         shutil.copyfile(EXAMPLES / file, file)
     Path("state.csv").write_bytes(STATE)
     os.symlink(".", "here")
-    for file in ["capture.bin", "calibration.csv", "state.csv"]:
+    os.mkfifo("fifo")
+    for file in [*FILES.values(), "fifo"]:
         os.symlink(file, f"soft-{file}")
         os.link(file, f"hard-{file}")
 
@@ -74,7 +78,56 @@ def check_output_to_a_copy():
     assert Path("copy.csv").read_text().count("calibrated,") == 6
 
 
+def arguments_for(names):
+    capture, table, state = {**FILES, **names}.values()
+    return [capture, "-c", table, "--state", state]
+
+
+def expect_same(names, **streams):
+    for look in LOOKS:
+        result = run(arguments_for(names) + look, **streams)
+        case = f"{names}, {look}: exit code {result.returncode}, {result.stderr}"
+        assert result.returncode == 2 and result.stdout == b"", case
+        first, second = names
+        message = f"gasprobe: the {first} and the {second} are the same file or stream\n"
+        assert result.stderr.decode() == message, case
+        assert Path("state.csv").read_bytes() == STATE, case
+
+
+def check_inputs_from_one_source():
+    """Nothing writes to the named pipe, the socket or the terminal, so a read would never end."""
+    Path("state.csv").write_bytes(STATE)
+    sockets, terminal = socket.socketpair(), pty.openpty()
+    for first, second in itertools.combinations(FILES, 2):
+        inputs = ["/dev/stdin", "/dev/fd/0"] + (["-"] if first == "capture" else [])
+        for one, other in itertools.product(inputs, ["/dev/stdin", "/proc/self/fd/0"]):
+            expect_same({first: one, second: other}, input=Path(FILES[second]).read_bytes())
+            expect_same({first: one, second: other}, stdin=sockets[0])
+            expect_same({first: one, second: other}, stdin=terminal[1])
+
+        for file in [FILES[first], FILES[second], "fifo"]:
+            with open(file, "r+b", buffering=0) as source:
+                for one, other in itertools.product([file, *inputs], names_of(file)):
+                    expect_same({first: one, second: other}, stdin=source)
+
+
+def check_inputs_from_their_own_sources():
+    """Standard input may be any input's file if it isn't read twice, and two pipes aren't one."""
+    for file in FILES.values():
+        with open(file, "rb") as source:
+            result = run(arguments_for({}) + ["--probe", "101"], stdin=source)
+        assert result.returncode == 1 and result.stdout.count(b"calibrated,") == 5, file
+
+    with subprocess.Popen(["cat", "calibration.csv"], stdout=subprocess.PIPE) as writer:
+        pipe = writer.stdout.fileno()
+        capture = Path("capture.bin").read_bytes()
+        result = run(["-", "-c", f"/dev/fd/{pipe}"], input=capture, pass_fds=[pipe])
+    assert result.returncode == 1 and result.stdout.count(b"calibrated,") == 6
+
+
 make_files()
 check_output_to_the_state()
 check_look_with_another_fault()
 check_output_to_a_copy()
+check_inputs_from_one_source()
+check_inputs_from_their_own_sources()
