@@ -31,7 +31,8 @@ A packet that's more than one ahead within its boot gets a notice too:
 It exits with 0 if every packet was accepted, 1 if it skipped damage or rejected a packet, 2 if it
 couldn't use its arguments or files, and 3 if output to either stream was lost or the state couldn't be
 saved. A closed pipe on standard output ends it with 141. A capture named `-` is read from standard
-input. The capture is held in memory: two million packets take about 100 MB and 4 seconds.
+input. A run is refused if any two of the capture, the table and the state file are the same file or
+stream, under any names. The capture is held in memory: two million packets take about 100 MB and 4 seconds.
 
 ## One probe's readings
 `--probe ID` prints the header and only that probe's rows, which may be none. ID is a whole number from 0
@@ -89,6 +90,7 @@ that line before the next run. With `--probe`, it says nothing, so as to leave t
 - Stray quotes in the table can hide a calibration whose date is miswritten.
 - A reading counts as written once the system has taken it. If a power cut or a later command in a pipe
   then loses it, its packet may still be remembered. That includes `| tee -a` into the state file.
+- `/dev/tty` isn't recognized as another name for the terminal that a standard stream is on.
 - The shell's `>` empties a file before the run can refuse it, even the state file. A command line that's
   refused for its options is told so on standard error, wherever that goes.
 
@@ -211,7 +213,8 @@ about a run that doesn't crash, run out of memory or lose its output.
 - Which ids `--probe` takes and refuses, and that a second one is refused. An id that's taken is proved
   to be the number that its digits spell.
 - The notices that there's no state file, and the check that its folder exists.
-- That a run is refused if its output goes to the state file. test/same_file.py tries each kind of name.
+- That a run is refused if its output goes to the state file, or two of its inputs are the same.
+  test/same_file.py tries links, pipes, sockets and terminals.
 - That a table gets its notice just when it doesn't end with a line feed.
 - Reading the files that the command line names, and getting each row and notice to its stream. The
   proofs follow them as far as `write_row` and `tell`, and wouldn't see output that went round those.

@@ -52,7 +52,7 @@ type Failure = bad_input(Text) | write_failed(Text) | refused_silently
 fn check_outputs(options: Options) {
   file = options.state else return
 
-  // Any refusal would be printed into the file too, and a run with --probe must never change it.
+  // This refusal would go into the file too, and a run with --probe must never change it.
   if is_same_file(file.path(), "/dev/stderr") {
     if options.probe is not none { fail Failure.refused_silently }
     fail Failure.bad_input("{file}: standard error goes to the state file: delete this line")
@@ -61,6 +61,20 @@ fn check_outputs(options: Options) {
   if is_same_file(file.path(), "/dev/stdout") {
     fail Failure.bad_input("{file}: standard output goes to the state file")
   }
+}
+
+// One input could use up a stream, and leave the other looking empty.
+fn check_inputs(options: Options) {
+  capture: Path = options.capture.path() else "/dev/stdin"
+  check_distinct(capture, options.calibration.path(), "the capture and the table")
+  if options.state is some(file) {
+    check_distinct(capture, file.path(), "the capture and the state file")
+    check_distinct(options.calibration.path(), file.path(), "the table and the state file")
+  }
+}
+
+fn check_distinct(first: Path, second: Path, both: Str) {
+  if is_same_file(first, second) { fail Failure.bad_input("{both} are the same file or stream") }
 }
 
 fn is_same_file(first: Path, second: Path) -> Bool {
@@ -154,7 +168,10 @@ fn run(options: Options) -> report.Tally {
       and text == state_file.format(decoded.state)
   }
 
+  // The outputs come first, since any other refusal could be printed into the state file.
   check_outputs(options)
+  check_inputs(options)
+
   (calibrations, is_table_ended) = read_table(options.calibration)
   saved = if options.state is some(file) { read_state(file.path()) } else { none }
   capture = io.reader_or_stdin(options.capture.path()).read_all() catch e {

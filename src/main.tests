@@ -155,11 +155,13 @@ test "a state file that can't be used exits with 2, and prints no readings" with
   with_capture(Sample {}.bytes(), () => {
     write_file("empty.csv", "")
     write_file("bad.csv", "{earlier_state}8,1,0\n")
+    write_file("copy", Sample {}.bytes())
     write_file("folder/other", "")
     for (path, message) in [
       ("empty.csv", "empty.csv: the file is empty"),
       ("bad.csv", "bad.csv: line 3: a row must have 4 cells"),
-      ("capture", "capture: line 1: the header must be probe,boot,sequence,time"),
+      ("copy", "copy: line 1: the header must be probe,boot,sequence,time"),
+      ("capture", "the capture and the state file are the same file or stream"),
       ("folder", `"folder": it's a folder`),
       ("x/state.csv", "x/state.csv: can't open its folder: no such file or folder"),
     ] {
