@@ -9,6 +9,7 @@ import system
 import ./calibration { Table }
 import ./calibration_file
 import ./freshness { State }
+import ./notice { Notice }
 import ./report { Outcome }
 import ./state_file
 
@@ -81,8 +82,28 @@ fn is_same_file(first: Path, second: Path) -> Bool {
   io.is_same_file(first, second) catch e { fail Failure.bad_input("{e}") }
 }
 
-// Also returns whether its last line has a line ending.
-fn read_table(file: cli.File) -> (Table, Bool) {
+// The notices about the files wait here until all three have loaded, since a run that's refused
+// gives none.
+data Inputs { capture: List<u8>, calibrations: Table, known: State, notices: List<Notice> }
+
+fn read_inputs(options: Options) -> Inputs {
+  (calibrations, table_notice) = read_table(options.calibration)
+  saved = if options.state is some(file) { read_state(file.path()) } else { none }
+  capture = io.reader_or_stdin(options.capture.path()).read_all() catch e {
+    fail Failure.bad_input("{e}")
+  }
+
+  var notices = List<Notice>()
+  if options.state is not none and saved is none {
+    notices.push(if options.probe is none { :new_state_file } else { :no_state_file_yet })
+  }
+
+  if table_notice is some(told) { notices.push(told) }
+
+  Inputs { capture, calibrations, known: saved else Map(), notices }
+}
+
+fn read_table(file: cli.File) -> (Table, Notice?) {
   claim before calibration_file.parse(text) {
     last io.Reader.read_all returned contents and text == contents.utf8_lossy()
   }
@@ -95,7 +116,7 @@ fn read_table(file: cli.File) -> (Table, Bool) {
     fail Failure.bad_input("{file}: {e}")
   }
 
-  (calibrations, bytes.ends_with("\n"))
+  (calibrations, if bytes.ends_with("\n") { none } else { :table_may_be_cut })
 }
 
 // Returns none if the file has yet to be made.
@@ -172,30 +193,19 @@ fn run(options: Options) -> report.Tally {
   check_outputs(options)
   check_inputs(options)
 
-  (calibrations, is_table_ended) = read_table(options.calibration)
-  saved = if options.state is some(file) { read_state(file.path()) } else { none }
-  capture = io.reader_or_stdin(options.capture.path()).read_all() catch e {
-    fail Failure.bad_input("{e}")
-  }
-
+  inputs = read_inputs(options)
   only = options.probe?.number
 
   // A lost notice fails the run only at its end, so that it costs no readings.
   var is_start_told = true
-  if options.state is not none and saved is none {
-    notice = if only is none { "starting a new state file" } else { "no state file yet" }
-    if not print_notice(notice) { is_start_told = false }
+  for told in inputs.notices {
+    if not print_notice(told.text()) { is_start_told = false }
   }
 
-  if not is_table_ended {
-    notice = "the table's last line has no line ending: it may be cut short"
-    if not print_notice(notice) { is_start_told = false }
-  }
-
-  known = saved else Map()
   var outcome = Outcome { tally: report.Tally {}, state: Map() }, is_all_told = true
   io.with_stdout(write => {
-    (outcome, is_all_told) = print_report(capture, calibrations, known, only, write)
+    (outcome, is_all_told) =
+      print_report(inputs.capture, inputs.calibrations, inputs.known, only, write)
   }) catch e {
     fail Failure.write_failed("the output is incomplete: {e.text()}")
   }

@@ -6,6 +6,9 @@ import ./freshness { Position, Staleness }
 import ./packet { Packet }
 
 pub type Notice =
+  | new_state_file
+  | no_state_file_yet
+  | table_may_be_cut
   | damage(Span)
   | rejected(offset: Size, Packet, Staleness, last: Position)
   | restarted(offset: Size, Packet)
@@ -14,6 +17,9 @@ pub type Notice =
 
 pub fn Notice.text(self) -> Text {
   match self {
+    :new_state_file => "starting a new state file"
+    :no_state_file_yet => "no state file yet"
+    :table_may_be_cut => "the table's last line has no line ending: it may be cut short"
     :damage(span) => {
       skipped = (span.end - span.start).with_noun("byte", "bytes")
       "byte {span.start}: damaged: skipped {skipped} with no intact packet"
