@@ -184,7 +184,7 @@ fn run(options: Options) -> report.Tally {
 
   claim before io.save(_, text, _) {
     last report.decode returned decoded
-      and last print_notice(line) returned true
+      and last NoticePrinter.print(_, line) returned _
       and line == decoded.tally.summary()
       and text == state_file.format(decoded.state)
   }
@@ -193,56 +193,69 @@ fn run(options: Options) -> report.Tally {
   check_outputs(options)
   check_inputs(options)
 
-  inputs = read_inputs(options)
-  only = options.probe?.number
-
-  // A lost notice fails the run only at its end, so that it costs no readings.
-  var is_start_told = true
-  for told in inputs.notices {
-    if not print_notice(told.text()) { is_start_told = false }
-  }
-
-  var outcome = Outcome { tally: report.Tally {}, state: Map() }, is_all_told = true
-  io.with_stdout(write => {
-    (outcome, is_all_told) =
-      print_report(inputs.capture, inputs.calibrations, inputs.known, only, write)
-  }) catch e {
-    fail Failure.write_failed("the output is incomplete: {e.text()}")
-  }
-
-  if not print_notice(outcome.tally.summary()) { is_all_told = false }
-  if not (is_start_told and is_all_told) { fail Failure.write_failed("the notices are incomplete") }
+  outcome = print_report(read_inputs(options), options.probe?.number)
 
   // This has to come last, or a packet could be remembered whose readings were lost.
-  if only is none and options.state is some(file) {
-    io.save(file.path(), state_file.format(outcome.state)) catch e {
-      fail Failure.write_failed("the state couldn't be saved: {e}")
-    }
+  if options.probe is none and options.state is some(file) {
+    save_state(file.path(), outcome.state)
   }
 
   outcome.tally
 }
 
-// Also returns whether every notice was written.
-fn print_report<E>(
-  capture: [u8],
-  calibrations: Table,
-  known: State,
-  only: u32?,
-  write: fn([u8]) fails E,
-) -> (Outcome, Bool) {
-  claim if succeeds { result.1 == (Stderr.write never returned :failed(_)) }
+// Prints the readings, the notices and the summary, and fails unless all of them were written.
+fn print_report(inputs: Inputs, only: u32?) -> Outcome {
+  claim if succeeds { Stderr.write never returned :failed(_) }
 
-  var is_all_told = true
-  outcome = report.decode(capture, calibrations, known, only, write, notice => {
-    if not print_notice(notice) { is_all_told = false }
-  })
+  var printer = NoticePrinter {}
+  for told in inputs.notices {
+    invariant printer.has_lost_a_line == (Stderr.write returned :failed(_))
 
-  (outcome, is_all_told)
+    printer.print(told.text())
+  }
+
+  outcome = print_readings(inputs, only, edit printer)
+  printer.print(outcome.tally.summary())
+  if printer.has_lost_a_line { fail Failure.write_failed("the notices are incomplete") }
+
+  outcome
 }
 
+fn print_readings(inputs: Inputs, only: u32?, edit printer: NoticePrinter) -> Outcome {
+  claim if succeeds {
+    printer.has_lost_a_line == (old printer.has_lost_a_line or Stderr.write returned :failed(_))
+  }
+
+  var outcome: Outcome? = none
+  io.with_stdout(write => {
+    outcome = report.decode(
+      inputs.capture,
+      inputs.calibrations,
+      inputs.known,
+      only,
+      write,
+      line => printer.print(line),
+    )
+  }) catch e {
+    fail Failure.write_failed("the output is incomplete: {e.text()}")
+  }
+
+  outcome else panic("with_stdout always calls its closure")
+}
+
+// Prints on standard error. A line that's lost doesn't stop the run, so that it costs no readings.
+type NoticePrinter { has_lost_a_line: Bool = false }
+
 // io.print_error would ignore a failed write. A notice holds no outside text, so needs no escaping.
-fn print_notice(line: Str) -> Bool { Stderr.write("{line}\n") is :done }
+fn NoticePrinter.print(edit self, line: Str) {
+  if Stderr.write("{line}\n") is not :done { @has_lost_a_line = true }
+}
+
+fn save_state(path: Path, state: State) {
+  io.save(path, state_file.format(state)) catch e {
+    fail Failure.write_failed("the state couldn't be saved: {e}")
+  }
+}
 
 // Prints the message on standard error, with any control characters escaped, and returns the code.
 fn report_error(exit_code: u8, message: Str) -> u8 {
