@@ -6,6 +6,23 @@ const columns = "probe,channel,effective,offset,scale"
 const header = "time,probe,channel,concentration,status,counts,calibration,boot,sequence\n"
 const row = "2026-03-01T12:00:00Z,7,0,9,calibrated,1000,2026-01-01T00:00:00Z,1,0\n"
 
+// A run's last line on standard error. It's worded here, so as not to rely on Tally.summary.
+fn summary(
+  accepted: Int = 0,
+  rejected: Int = 0,
+  damaged: Int = 0,
+  readings: Int = 0,
+  uncalibrated: Int = 0,
+) -> Text {
+  "{counted(accepted, "packet")} accepted, {rejected} rejected, "
+    + "{counted(damaged, "damaged byte")} skipped; "
+    + "{counted(readings, "reading")}, {uncalibrated} uncalibrated\n"
+}
+
+fn counted(count: Int, noun: Str) -> Text {
+  if count == 1 { "1 {noun}" } else { "{count} {noun}s" }
+}
+
 // Runs a test's commands on a machine that has this capture, and a table for probe 7.
 fn with_capture(capture: [u8], scene: fn()) {
   scenarios.run(main, autostart: false, () => {
@@ -19,7 +36,7 @@ test "a clean capture exits with 0, even if a reading is uncalibrated" with scen
   with_capture(Sample {}.bytes() + Sample { probe: 8 }.bytes(), () => {
     expect run_command("capture --calibration table.csv") == CommandResult {
       stdout: "{header}{row}2026-03-01T12:00:00Z,8,0,,uncalibrated,1000,,1,0\n",
-      stderr: "2 packets accepted, 0 rejected, 0 damaged bytes skipped; 2 readings, 1 uncalibrated\n",
+      stderr: summary(accepted: 2, readings: 2, uncalibrated: 1),
     }
   })
 }
@@ -30,7 +47,7 @@ test "damage exits with 1, after printing the good readings" with scenarios {
       exit_code: 1,
       stdout: "{header}{row}",
       stderr: "byte 0: damaged: skipped 1 byte with no intact packet\n"
-        + "1 packet accepted, 0 rejected, 1 damaged byte skipped; 1 reading, 0 uncalibrated\n",
+        + summary(accepted: 1, damaged: 1, readings: 1),
     }
   })
 }
@@ -48,17 +65,15 @@ test "missing packets change neither the summary nor the exit code" with scenari
     expect run_command("capture -c table.csv") == CommandResult {
       stdout: "{header}{row}",
       stderr: "byte 40: probe 7, boot 1, sequence 2: accepted: 1 packet missing after sequence 0\n"
-        + "2 packets accepted, 0 rejected, 0 damaged bytes skipped; 1 reading, 0 uncalibrated\n",
+        + summary(accepted: 2, readings: 1),
     }
   })
 }
 
 test "an empty capture on standard input gives just the header" with scenarios {
   with_capture([], () => {
-    expect run_command("- -c table.csv", input: "") == CommandResult {
-      stdout: header,
-      stderr: "0 packets accepted, 0 rejected, 0 damaged bytes skipped; 0 readings, 0 uncalibrated\n",
-    }
+    expect run_command("- -c table.csv", input: "")
+      == CommandResult { stdout: header, stderr: summary() }
   })
 }
 
@@ -111,8 +126,7 @@ test "a state file is started, and keeps a packet from being read twice" with sc
   with_capture(Sample {}.bytes(), () => {
     expect run_command(with_state) == CommandResult {
       stdout: "{header}{row}",
-      stderr: "starting a new state file\n"
-        + "1 packet accepted, 0 rejected, 0 damaged bytes skipped; 1 reading, 0 uncalibrated\n",
+      stderr: "starting a new state file\n" + summary(accepted: 1, readings: 1),
     }
 
     expect read_file("state.csv") == later_state
@@ -122,7 +136,7 @@ test "a state file is started, and keeps a packet from being read twice" with sc
       stdout: header,
       stderr: "byte 0: probe 7, boot 1, sequence 0: rejected: repeat of the last accepted sequence number\n"
         + "probe 7: silent: nothing accepted since 2026-03-01T12:00:00Z\n"
-        + "0 packets accepted, 1 rejected, 0 damaged bytes skipped; 0 readings, 0 uncalibrated\n",
+        + summary(rejected: 1),
     }
 
     expect read_file("state.csv") == later_state
@@ -134,8 +148,7 @@ test "a silent probe keeps its row, and doesn't change the exit code" with scena
     write_file("state.csv", earlier_state)
     expect run_command(with_state) == CommandResult {
       stdout: header,
-      stderr: "probe 7: silent: nothing accepted since 2026-03-01T11:00:00Z\n"
-        + "0 packets accepted, 0 rejected, 0 damaged bytes skipped; 0 readings, 0 uncalibrated\n",
+      stderr: "probe 7: silent: nothing accepted since 2026-03-01T11:00:00Z\n" + summary(),
     }
 
     expect read_file("state.csv") == earlier_state
@@ -198,7 +211,7 @@ test "a save that fails exits with 3, after the whole report" with scenarios {
     expect run_command(with_state) == CommandResult {
       exit_code: 3,
       stdout: "{header}{row}",
-      stderr: "1 packet accepted, 0 rejected, 0 damaged bytes skipped; 1 reading, 0 uncalibrated\n"
+      stderr: summary(accepted: 1, readings: 1)
         + "gasprobe: the state couldn't be saved: \"state.csv\": the disk is full\n",
     }
 
@@ -296,7 +309,7 @@ test "--probe prints one probe's rows, and tells of the whole capture" with scen
     expect_report(
       "{with_probe} 101",
       [fifth_row, sixth_row],
-      "3 packets accepted, 0 rejected, 3 damaged bytes skipped; 2 readings, 0 uncalibrated\n",
+      summary(accepted: 3, damaged: 3, readings: 2),
     )
 
     download([fifth, neighbor, fifth, sixth])
@@ -313,10 +326,8 @@ test "--probe prints one probe's rows, and tells of the whole capture" with scen
 
 test "a probe with no readings gives just the header, and no error" with scenarios {
   with_capture([], () => {
-    expect run_command("{with_probe} 4294967295") == CommandResult {
-      stdout: header,
-      stderr: "0 packets accepted, 0 rejected, 0 damaged bytes skipped; 0 readings, 0 uncalibrated\n",
-    }
+    expect run_command("{with_probe} 4294967295")
+      == CommandResult { stdout: header, stderr: summary() }
 
     download([fifth, neighbor])
     expect_report("{with_probe} 10", [], "2 packets accepted")
@@ -368,8 +379,7 @@ test "--probe says that there's no state file yet, and doesn't make one" with sc
   with_capture(Sample {}.bytes(), () => {
     expect run_command("{with_state} --probe 7") == CommandResult {
       stdout: "{header}{row}",
-      stderr: "no state file yet\n"
-        + "1 packet accepted, 0 rejected, 0 damaged bytes skipped; 1 reading, 0 uncalibrated\n",
+      stderr: "no state file yet\n" + summary(accepted: 1, readings: 1),
     }
 
     expect read_file("state.csv") is none
@@ -427,7 +437,7 @@ test "a table that's cut inside its last number is used, with a notice" with sce
       exit_code: 1,
       stdout: "{header}2026-05-22T07:10:00Z,101,0,2872.32,calibrated,2816,2026-01-01T00:00:00Z,4,5\n",
       stderr: "{cut_notice}byte 0: damaged: skipped 1 byte with no intact packet\n"
-        + "1 packet accepted, 0 rejected, 1 damaged byte skipped; 1 reading, 0 uncalibrated\n",
+        + summary(accepted: 1, damaged: 1, readings: 1),
     }
   })
 }
@@ -455,14 +465,12 @@ test "the table's notice follows the state's, and isn't given by a run that's re
     with scenarios {
   with_capture([], () => {
     write_file("table.csv", "{columns}\n101,0,2026-01-15,-0.5,0.001")
-    summary =
-      "0 packets accepted, 0 rejected, 0 damaged bytes skipped; 0 readings, 0 uncalibrated\n"
     for (look, first) in [
       (" --probe 101", "no state file yet\n"),
       ("", "starting a new state file\n"),
     ] {
       expect run_command("{with_state}{look}")
-        == CommandResult { stdout: header, stderr: "{first}{cut_notice}{summary}" }
+        == CommandResult { stdout: header, stderr: "{first}{cut_notice}{summary()}" }
     }
 
     expect read_file("state.csv") == state_header
