@@ -22,6 +22,8 @@ pub fn Sample.packet(self) -> Packet {
   }
 }
 
+pub fn capture_of(samples: [Sample]) -> List<u8> { samples.flat_map(sample => sample.bytes()) }
+
 pub fn state_of(samples: [Sample]) -> State {
   Map.of(samples, sample => (sample.probe, sample.remembered()))
 }

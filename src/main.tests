@@ -1,10 +1,53 @@
 // These tests run the real main on a simulated machine.
 import server/scenarios { CommandResult, read_file, run_command, start_command, write_file }
-import ./fake_probe { Sample }
+import ./fake_probe { Sample, capture_of }
 
 const columns = "probe,channel,effective,offset,scale"
 const header = "time,probe,channel,concentration,status,counts,calibration,boot,sequence\n"
-const row = "2026-03-01T12:00:00Z,7,0,9,calibrated,1000,2026-01-01T00:00:00Z,1,0\n"
+const state_header = "probe,boot,sequence,time\n"
+
+const with_table = "capture -c table.csv"
+const with_state = "{with_table} --state state.csv"
+
+// A packet of channel 0, measured some minutes after 2026-05-22T07:00:00Z.
+fn sent(probe: u32, boot: u32, sequence: u32, minutes: u32, counts: u16) -> Sample {
+  var sample = Sample { probe, boot, sequence, seconds: 1_779_433_200 + 60 * minutes }
+  sample.counts[0] = counts
+  sample
+}
+
+// Three packets in turn from probe 101, which is in the table.
+const fifth = sent(101, 4, 5, 10, 2816)
+const sixth = sent(101, 4, 6, 40, 2866)
+const seventh = sent(101, 4, 7, 70, 2916)
+const fifth_row = "2026-05-22T07:10:00Z,101,0,2.316,calibrated,2816,2026-01-15T00:00:00Z,4,5\n"
+const sixth_row = "2026-05-22T07:40:00Z,101,0,2.366,calibrated,2866,2026-01-15T00:00:00Z,4,6\n"
+const seventh_row = "2026-05-22T08:10:00Z,101,0,2.416,calibrated,2916,2026-01-15T00:00:00Z,4,7\n"
+
+// A packet of two channels from probe 102, which isn't in the table.
+const neighbor = Sample {
+  ..sent(102, 1, 77, 40, 310),
+  counts: [310, 12, none, none, none, none, none, none],
+}
+
+const neighbor_rows = "2026-05-22T07:40:00Z,102,0,,uncalibrated,310,,1,77\n"
+  + "2026-05-22T07:40:00Z,102,1,,uncalibrated,12,,1,77\n"
+
+// Runs a test's commands on a machine that has this capture, and a table for probe 101.
+fn with_capture(capture: [u8], scene: fn()) {
+  scenarios.run(main, autostart: false, () => {
+    write_file("table.csv", "{columns}\n101,0,2026-01-15,-0.5,0.001\n")
+    write_file("capture", capture)
+    scene()
+  })
+}
+
+// Expects just these rows, and a notice or a summary that has these words.
+fn expect_report(arguments: Str, rows: [Str], words: Str, exit_code: Int = 0) {
+  result = run_command(arguments)
+  expect result.exit_code == exit_code and result.stdout == "{header}{rows.join("")}"
+  expect result.stderr.contains(words)
+}
 
 // A run's last line on standard error. It's worded here, so as not to rely on Tally.summary.
 fn summary(
@@ -23,29 +66,20 @@ fn counted(count: Int, noun: Str) -> Text {
   if count == 1 { "1 {noun}" } else { "{count} {noun}s" }
 }
 
-// Runs a test's commands on a machine that has this capture, and a table for probe 7.
-fn with_capture(capture: [u8], scene: fn()) {
-  scenarios.run(main, autostart: false, () => {
-    write_file("table.csv", "{columns}\n7,0,2026-01-01,-1,0.01\n")
-    write_file("capture", capture)
-    scene()
-  })
-}
-
 test "a clean capture exits with 0, even if a reading is uncalibrated" with scenarios {
-  with_capture(Sample {}.bytes() + Sample { probe: 8 }.bytes(), () => {
+  with_capture(capture_of([fifth, neighbor]), () => {
     expect run_command("capture --calibration table.csv") == CommandResult {
-      stdout: "{header}{row}2026-03-01T12:00:00Z,8,0,,uncalibrated,1000,,1,0\n",
-      stderr: summary(accepted: 2, readings: 2, uncalibrated: 1),
+      stdout: "{header}{fifth_row}{neighbor_rows}",
+      stderr: summary(accepted: 2, readings: 3, uncalibrated: 2),
     }
   })
 }
 
 test "damage exits with 1, after printing the good readings" with scenarios {
-  with_capture(concat(["x", Sample {}.bytes()]), () => {
-    expect run_command("capture -c table.csv") == CommandResult {
+  with_capture(concat(["x", fifth.bytes()]), () => {
+    expect run_command(with_table) == CommandResult {
       exit_code: 1,
-      stdout: "{header}{row}",
+      stdout: "{header}{fifth_row}",
       stderr: "byte 0: damaged: skipped 1 byte with no intact packet\n"
         + summary(accepted: 1, damaged: 1, readings: 1),
     }
@@ -53,18 +87,16 @@ test "damage exits with 1, after printing the good readings" with scenarios {
 }
 
 test "a rejected packet exits with 1" with scenarios {
-  with_capture(Sample {}.bytes() + Sample {}.bytes(), () => {
-    result = run_command("capture -c table.csv")
-    expect result.exit_code == 1 and result.stdout == "{header}{row}"
-    expect result.stderr.contains("rejected: repeat")
+  with_capture(capture_of([fifth, fifth]), () => {
+    expect_report(with_table, [fifth_row], "rejected: repeat", exit_code: 1)
   })
 }
 
 test "missing packets change neither the summary nor the exit code" with scenarios {
-  with_capture(Sample {}.bytes() + Sample { sequence: 2, counts: [none; 8] }.bytes(), () => {
-    expect run_command("capture -c table.csv") == CommandResult {
-      stdout: "{header}{row}",
-      stderr: "byte 40: probe 7, boot 1, sequence 2: accepted: 1 packet missing after sequence 0\n"
+  with_capture(capture_of([fifth, Sample { ..seventh, counts: [none; 8] }]), () => {
+    expect run_command(with_table) == CommandResult {
+      stdout: "{header}{fifth_row}",
+      stderr: "byte 40: probe 101, boot 4, sequence 7: accepted: 1 packet missing after sequence 5\n"
         + summary(accepted: 2, readings: 1),
     }
   })
@@ -78,15 +110,19 @@ test "an empty capture on standard input gives just the header" with scenarios {
 }
 
 test "a note that isn't UTF-8 doesn't spoil the table" with scenarios {
-  with_capture(Sample {}.bytes(), () => {
-    write_file("table.csv", concat(["{columns},note\n7,0,2026-01-01,-1,0.01,20 ", [0xb0], "C\n"]))
-    expect run_command("capture -c table.csv").stdout == "{header}{row}"
+  with_capture(fifth.bytes(), () => {
+    write_file("table.csv", concat([
+      "{columns},note\n101,0,2026-01-15,-0.5,0.001,20 ",
+      [0xb0],
+      "C\n",
+    ]))
+    expect run_command(with_table).stdout == "{header}{fifth_row}"
   })
 }
 
 test "input that can't be used exits with 2, and prints no readings" with scenarios {
-  with_capture(Sample {}.bytes(), () => {
-    write_file("bad.csv", "{columns}\n7,0,2026-01-01,0,x\n")
+  with_capture(fifth.bytes(), () => {
+    write_file("bad.csv", "{columns}\n101,0,2026-01-15,0,x\n")
     for (arguments, message) in [
       ("x -c table.csv", `"x": no such file or folder`),
       ("capture -c x", `"x": no such file or folder`),
@@ -101,8 +137,8 @@ test "input that can't be used exits with 2, and prints no readings" with scenar
 }
 
 test "a second table is refused, and doesn't replace the first" with scenarios {
-  with_capture(Sample {}.bytes(), () => {
-    write_file("newer.csv", "{columns}\n7,0,2026-02-01,0,0.02\n")
+  with_capture(fifth.bytes(), () => {
+    write_file("newer.csv", "{columns}\n101,0,2026-02-01,0,0.02\n")
     result = run_command("capture -c newer.csv {each("-c", "--calibration")} table.csv")
     expect result.exit_code == 2 and result.stdout == ""
     expect result.stderr.contains("was given twice")
@@ -110,22 +146,21 @@ test "a second table is refused, and doesn't replace the first" with scenarios {
 }
 
 test "a reader that goes away ends the tool with 141" with scenarios {
-  with_capture(Sample {}.bytes(), () => {
-    process = start_command("capture -c table.csv")
+  with_capture(fifth.bytes(), () => {
+    process = start_command(with_table)
     process.close_output()
     expect process.wait_for_exit(1m) == 141
   })
 }
 
-const with_state = "capture -c table.csv --state state.csv"
-const state_header = "probe,boot,sequence,time\n"
-const earlier_state = "{state_header}7,1,4294967295,2026-03-01T11:00:00Z\n"
-const later_state = "{state_header}7,1,0,2026-03-01T12:00:00Z\n"
+// What's remembered before the fifth packet, and after it.
+const earlier_state = "{state_header}101,4,4,2026-05-22T06:40:00Z\n"
+const later_state = "{state_header}101,4,5,2026-05-22T07:10:00Z\n"
 
 test "a state file is started, and keeps a packet from being read twice" with scenarios {
-  with_capture(Sample {}.bytes(), () => {
+  with_capture(fifth.bytes(), () => {
     expect run_command(with_state) == CommandResult {
-      stdout: "{header}{row}",
+      stdout: "{header}{fifth_row}",
       stderr: "starting a new state file\n" + summary(accepted: 1, readings: 1),
     }
 
@@ -134,12 +169,24 @@ test "a state file is started, and keeps a packet from being read twice" with sc
     expect run_command(with_state) == CommandResult {
       exit_code: 1,
       stdout: header,
-      stderr: "byte 0: probe 7, boot 1, sequence 0: rejected: repeat of the last accepted sequence number\n"
-        + "probe 7: silent: nothing accepted since 2026-03-01T12:00:00Z\n"
+      stderr: "byte 0: probe 101, boot 4, sequence 5: rejected: repeat of the last accepted sequence number\n"
+        + "probe 101: silent: nothing accepted since 2026-05-22T07:10:00Z\n"
         + summary(rejected: 1),
     }
 
     expect read_file("state.csv") == later_state
+  })
+}
+
+test "a counter may roll over between two runs, with nothing missing" with scenarios {
+  with_capture(Sample { ..fifth, sequence: 0 }.bytes(), () => {
+    write_file("state.csv", "{state_header}101,4,4294967295,2026-05-22T06:40:00Z\n")
+    expect run_command(with_state) == CommandResult {
+      stdout: header + fifth_row.replace("4,5\n", "4,0\n"),
+      stderr: summary(accepted: 1, readings: 1),
+    }
+
+    expect read_file("state.csv") == "{state_header}101,4,0,2026-05-22T07:10:00Z\n"
   })
 }
 
@@ -148,7 +195,7 @@ test "a silent probe keeps its row, and doesn't change the exit code" with scena
     write_file("state.csv", earlier_state)
     expect run_command(with_state) == CommandResult {
       stdout: header,
-      stderr: "probe 7: silent: nothing accepted since 2026-03-01T11:00:00Z\n" + summary(),
+      stderr: "probe 101: silent: nothing accepted since 2026-05-22T06:40:00Z\n" + summary(),
     }
 
     expect read_file("state.csv") == earlier_state
@@ -165,10 +212,10 @@ test "a run that exits with 1 makes the state file, even with no rows" with scen
 }
 
 test "a state file that can't be used exits with 2, and prints no readings" with scenarios {
-  with_capture(Sample {}.bytes(), () => {
+  with_capture(fifth.bytes(), () => {
     write_file("empty.csv", "")
     write_file("bad.csv", "{earlier_state}8,1,0\n")
-    write_file("copy", Sample {}.bytes())
+    write_file("copy", fifth.bytes())
     write_file("folder/other", "")
     for (path, message) in [
       ("empty.csv", "empty.csv: the file is empty"),
@@ -178,8 +225,8 @@ test "a state file that can't be used exits with 2, and prints no readings" with
       ("folder", `"folder": it's a folder`),
       ("x/state.csv", "x/state.csv: can't open its folder: no such file or folder"),
     ] {
-      for look in ["", " --probe 7"] {
-        expect run_command("capture -c table.csv --state {path}{look}")
+      for probe_option in ["", " --probe 101"] {
+        expect run_command("{with_table} --state {path}{probe_option}")
           == CommandResult { exit_code: 2, stderr: "gasprobe: {message}\n" }
       }
     }
@@ -189,7 +236,7 @@ test "a state file that can't be used exits with 2, and prints no readings" with
 }
 
 test "a run that's refused or loses its reader leaves the state as it was" with scenarios {
-  with_capture(Sample {}.bytes(), () => {
+  with_capture(fifth.bytes(), () => {
     if each(false, true) { write_file("state.csv", earlier_state) }
     before = read_file("state.csv")
     for arguments in ["x -c table.csv", "capture -c x"] {
@@ -205,12 +252,12 @@ test "a run that's refused or loses its reader leaves the state as it was" with 
 }
 
 test "a save that fails exits with 3, after the whole report" with scenarios {
-  with_capture(Sample {}.bytes(), () => {
+  with_capture(fifth.bytes(), () => {
     write_file("state.csv", earlier_state)
     scenarios.set_disk_fault(:full)
     expect run_command(with_state) == CommandResult {
       exit_code: 3,
-      stdout: "{header}{row}",
+      stdout: "{header}{fifth_row}",
       stderr: summary(accepted: 1, readings: 1)
         + "gasprobe: the state couldn't be saved: \"state.csv\": the disk is full\n",
     }
@@ -220,62 +267,42 @@ test "a save that fails exits with 3, after the whole report" with scenarios {
 }
 
 test "no kill, power cut or disk fault leaves the state half written" with scenarios {
-  with_capture(Sample {}.bytes(), () => {
+  with_capture(fifth.bytes(), () => {
     if each(false, true) { write_file("state.csv", earlier_state) }
     scenarios.check_all_or_nothing(with_state)
   })
 }
 
-// A packet of channel 0, measured some minutes after 2026-05-22T07:00:00Z.
-fn sent(probe: u32, boot: u32, sequence: u32, minutes: u32, counts: u16) -> Sample {
-  var sample = Sample { probe, boot, sequence, seconds: 1_779_433_200 + 60 * minutes }
-  sample.counts[0] = counts
-  sample
-}
-
-// Writes a capture with a stray byte before each packet, and a table for probe 101.
-fn download(samples: [Sample]) {
-  write_file("table.csv", "{columns}\n101,0,2026-01-15,-0.5,0.001\n")
-  write_file("capture", samples.flat_map(sample => concat([[0xc2], sample.bytes()])))
-}
-
-fn expect_report(arguments: Str, rows: [Str], notice: Str) {
-  result = run_command(arguments)
-  expect result.exit_code == 1 and result.stdout == "{header}{rows.join("")}"
-  expect result.stderr.contains(notice)
-}
-
-const fifth = sent(101, 4, 5, 10, 2816)
-const sixth = sent(101, 4, 6, 40, 2866)
-const seventh = sent(101, 4, 7, 70, 2916)
-const fifth_row = "2026-05-22T07:10:00Z,101,0,2.316,calibrated,2816,2026-01-15T00:00:00Z,4,5\n"
-const sixth_row = "2026-05-22T07:40:00Z,101,0,2.366,calibrated,2866,2026-01-15T00:00:00Z,4,6\n"
-const seventh_row = "2026-05-22T08:10:00Z,101,0,2.416,calibrated,2916,2026-01-15T00:00:00Z,4,7\n"
-
 test "three downloads that overlap give each reading once" with scenarios {
-  with_capture([], () => {
-    other = sent(102, 1, 77, 40, 310)
-    other_row = "2026-05-22T07:40:00Z,102,0,,uncalibrated,310,,1,77\n"
-    download([fifth, sixth, other])
-    expect_report(with_state, [fifth_row, sixth_row, other_row], "starting")
+  with_capture(capture_of([fifth, sixth, neighbor]), () => {
+    expect_report(with_state, [fifth_row, sixth_row, neighbor_rows], "starting")
 
-    download([sixth, other, seventh])
-    expect_report(with_state, [seventh_row], "probe 102: silent")
+    write_file("capture", capture_of([sixth, neighbor, seventh]))
+    expect_report(with_state, [seventh_row], "probe 102: silent", exit_code: 1)
 
-    download([fifth, sent(102, 2, 9, 90, 320), sent(102, 1, 78, 70, 315)])
-    expect_report(with_state, ["2026-05-22T08:30:00Z,102,0,,uncalibrated,320,,2,9\n"], "restarted")
+    write_file("capture", capture_of([fifth, sent(102, 2, 9, 90, 320), sent(102, 1, 78, 70, 315)]))
+    expect_report(
+      with_state,
+      ["2026-05-22T08:30:00Z,102,0,,uncalibrated,320,,2,9\n"],
+      "restarted",
+      exit_code: 1,
+    )
     expect read_file("state.csv")
       == "{state_header}101,4,7,2026-05-22T08:10:00Z\n102,2,9,2026-05-22T08:30:00Z\n"
   })
 }
 
 test "an edited state file is used and tidied, unless it lists a probe twice" with scenarios {
-  with_capture([], () => {
-    download([sent(101, 4, 1, 10, 2816), sent(9, 2, 50, 10, 12)])
+  with_capture(capture_of([sent(101, 4, 1, 10, 2816), sent(9, 2, 50, 10, 12)]), () => {
     night = "2026-03-01T23:50:00Z"
     edited = "\u{feff}{state_header}101,4,4294967294,{night}\n\n9,3,0,{night}\n"
     write_file("state.csv", edited.replace("\n", "\r\n"))
-    expect_report(with_state, [fifth_row.replace("4,5\n", "4,1\n")], "2 packets missing")
+    expect_report(
+      with_state,
+      [fifth_row.replace("4,5\n", "4,1\n")],
+      "2 packets missing",
+      exit_code: 1,
+    )
     expect read_file("state.csv") == "{state_header}9,3,0,{night}\n101,4,1,2026-05-22T07:10:00Z\n"
 
     write_file("state.csv", "{state_header}101,4,4,{night}\n101,4,2,2026-03-01T23:30:00Z\n")
@@ -287,37 +314,31 @@ test "an edited state file is used and tidied, unless it lists a probe twice" wi
 }
 
 test "without a state file, a late packet is missing and then a straggler" with scenarios {
-  with_capture([], () => {
-    download([fifth, seventh, sixth])
-    expect_report("capture -c table.csv", [fifth_row, seventh_row], "1 packet missing")
+  with_capture(capture_of([fifth, seventh, sixth]), () => {
+    expect_report(with_table, [fifth_row, seventh_row], "1 packet missing", exit_code: 1)
   })
 }
 
-const with_probe = "capture -c table.csv --probe"
-
-const neighbor = Sample {
-  ..sent(102, 1, 77, 40, 310),
-  counts: [310, 12, none, none, none, none, none, none],
-}
-
-const neighbor_rows = "2026-05-22T07:40:00Z,102,0,,uncalibrated,310,,1,77\n"
-  + "2026-05-22T07:40:00Z,102,1,,uncalibrated,12,,1,77\n"
-
 test "--probe prints one probe's rows, and tells of the whole capture" with scenarios {
-  with_capture([], () => {
-    download([fifth, neighbor, sixth])
+  with_capture(concat(["xyz", capture_of([fifth, neighbor, sixth])]), () => {
     expect_report(
-      "{with_probe} 101",
+      "{with_table} --probe 101",
       [fifth_row, sixth_row],
       summary(accepted: 3, damaged: 3, readings: 2),
+      exit_code: 1,
     )
 
-    download([fifth, neighbor, fifth, sixth])
-    expect_report("{with_probe} {each("0102", "0".repeat(40) + "102")}", [neighbor_rows], "repeat")
-
-    download([fifth, sent(0, 1, 3, 10, 101), neighbor, seventh])
+    write_file("capture", capture_of([fifth, neighbor, fifth, sixth]))
     expect_report(
-      "{with_probe} 0",
+      "{with_table} --probe {each("0102", "0".repeat(40) + "102")}",
+      [neighbor_rows],
+      "repeat",
+      exit_code: 1,
+    )
+
+    write_file("capture", capture_of([fifth, sent(0, 1, 3, 10, 101), neighbor, seventh]))
+    expect_report(
+      "{with_table} --probe 0",
       ["2026-05-22T07:10:00Z,0,0,,uncalibrated,101,,1,3\n"],
       "missing",
     )
@@ -326,16 +347,16 @@ test "--probe prints one probe's rows, and tells of the whole capture" with scen
 
 test "a probe with no readings gives just the header, and no error" with scenarios {
   with_capture([], () => {
-    expect run_command("{with_probe} 4294967295")
+    expect run_command("{with_table} --probe 4294967295")
       == CommandResult { stdout: header, stderr: summary() }
 
-    download([fifth, neighbor])
-    expect_report("{with_probe} 10", [], "2 packets accepted")
+    write_file("capture", capture_of([fifth, neighbor]))
+    expect_report("{with_table} --probe 10", [], "2 packets accepted")
   })
 }
 
 test "a probe id that isn't just digits, is too large or comes twice is refused" with scenarios {
-  with_capture(Sample {}.bytes(), () => {
+  with_capture(fifth.bytes(), () => {
     for rest in [
       " 4294967296",
       " 18446744073709551623",
@@ -363,22 +384,21 @@ test "a probe id that isn't just digits, is too large or comes twice is refused"
 }
 
 test "--probe goes by the state file, and leaves it as it was" with scenarios {
-  with_capture([], () => {
-    download([fifth, neighbor, sixth])
+  with_capture(capture_of([fifth, neighbor, sixth]), () => {
     untidy = "{state_header}\n101,4,5,2026-05-22T07:10:00Z\r\n"
     write_file("state.csv", untidy)
-    expect_report("{with_state} --probe 101", [sixth_row], "repeat")
+    expect_report("{with_state} --probe 101", [sixth_row], "repeat", exit_code: 1)
     expect read_file("state.csv") == untidy
 
-    download([fifth, sixth, seventh])
-    expect_report("{with_state} --probe 101", [sixth_row, seventh_row], "repeat")
+    write_file("capture", capture_of([fifth, sixth, seventh]))
+    expect_report("{with_state} --probe 101", [sixth_row, seventh_row], "repeat", exit_code: 1)
   })
 }
 
 test "--probe says that there's no state file yet, and doesn't make one" with scenarios {
-  with_capture(Sample {}.bytes(), () => {
-    expect run_command("{with_state} --probe 7") == CommandResult {
-      stdout: "{header}{row}",
+  with_capture(fifth.bytes(), () => {
+    expect run_command("{with_state} --probe 101") == CommandResult {
+      stdout: "{header}{fifth_row}",
       stderr: "no state file yet\n" + summary(accepted: 1, readings: 1),
     }
 
@@ -387,8 +407,7 @@ test "--probe says that there's no state file yet, and doesn't make one" with sc
 }
 
 test "a decimal comma that makes a scale zero refuses the table" with scenarios {
-  with_capture([], () => {
-    download([fifth])
+  with_capture(fifth.bytes(), () => {
     for rest in [
       ",note\n101,0,2026-01-15,-0.5,0.001,methane\n101,0,2026-04-01,0,0,00102\n",
       "\n101,0,2026-01-15,-0.5,0.001\n7,3,2026-01-15,1,-0.00e5\n",
@@ -405,35 +424,33 @@ test "a decimal comma that makes a scale zero refuses the table" with scenarios 
 }
 
 test "a zero offset, and a negative or tiny scale, are used" with scenarios {
-  with_capture([], () => {
-    download([Sample { ..fifth, counts: [2816, 12, none, none, none, none, none, none] }])
+  two_channels = Sample { ..fifth, counts: [2816, 12, none, none, none, none, none, none] }
+  with_capture(two_channels.bytes(), () => {
     write_file("table.csv", "{columns}\n101,0,2026-01-15,0,-0.001\n101,1,2026-01-15,0.0,1e-30\n")
     tiny = "0.000000000000000000000000000012"
     rows = "2026-05-22T07:10:00Z,101,0,-2.816,calibrated,2816,2026-01-15T00:00:00Z,4,5\n"
       + "2026-05-22T07:10:00Z,101,1,{tiny},calibrated,12,2026-01-15T00:00:00Z,4,5\n"
-    expect_report("capture -c table.csv", [rows], "accepted")
+    expect_report(with_table, [rows], "accepted")
   })
 }
 
 test "looking at one probe doesn't take it out of the daily run" with scenarios {
-  with_capture([], () => {
-    download([fifth, neighbor, fifth, sixth])
+  with_capture(capture_of([fifth, neighbor, fifth, sixth]), () => {
     if each(false, true) {
       write_file("state.csv", "{state_header}102,1,76,2026-05-22T07:10:00Z\n")
     }
 
-    expect_report("{with_state} --probe 101", [fifth_row, sixth_row], "repeat")
-    expect_report(with_state, [fifth_row, neighbor_rows, sixth_row], "repeat")
+    expect_report("{with_state} --probe 101", [fifth_row, sixth_row], "repeat", exit_code: 1)
+    expect_report(with_state, [fifth_row, neighbor_rows, sixth_row], "repeat", exit_code: 1)
   })
 }
 
 const cut_notice = "the table's last line has no line ending: it may be cut short\n"
 
 test "a table that's cut inside its last number is used, with a notice" with scenarios {
-  with_capture([], () => {
-    download([fifth])
+  with_capture(concat(["x", fifth.bytes()]), () => {
     write_file("table.csv", "{columns}\n101,0,2026-01-01,0,1.02")
-    expect run_command("capture -c table.csv") == CommandResult {
+    expect run_command(with_table) == CommandResult {
       exit_code: 1,
       stdout: "{header}2026-05-22T07:10:00Z,101,0,2872.32,calibrated,2816,2026-01-01T00:00:00Z,4,5\n",
       stderr: "{cut_notice}byte 0: damaged: skipped 1 byte with no intact packet\n"
@@ -443,13 +460,13 @@ test "a table that's cut inside its last number is used, with a notice" with sce
 }
 
 test "wherever a table is cut, I'm told, unless it's just after a line ending" with scenarios {
-  with_capture(Sample {}.bytes(), () => {
-    whole =
-      "{columns}\n7,0,2025-01-01,-1,2\r\n \n7,0,2026-01-01,0,\"1.02e-3\"\n7,1,2026-01-01,0,1.5e3\n"
+  with_capture(fifth.bytes(), () => {
+    whole = "{columns}\n101,0,2025-01-01,-1,2\r\n \n"
+      + "101,0,2026-01-01,0,\"1.02e-3\"\n101,1,2026-01-01,0,1.5e3\n"
     for size in 0..=whole.size {
       kept = whole[..size]
       write_file("table.csv", kept)
-      result = run_command("capture -c table.csv")
+      result = run_command(with_table)
       if result.exit_code == 2 {
         expect result.stdout == "" and not result.stderr.contains(cut_notice)
         expect not kept.ends_with("\n")
@@ -465,18 +482,18 @@ test "the table's notice follows the state's, and isn't given by a run that's re
     with scenarios {
   with_capture([], () => {
     write_file("table.csv", "{columns}\n101,0,2026-01-15,-0.5,0.001")
-    for (look, first) in [
+    for (probe_option, first) in [
       (" --probe 101", "no state file yet\n"),
       ("", "starting a new state file\n"),
     ] {
-      expect run_command("{with_state}{look}")
+      expect run_command("{with_state}{probe_option}")
         == CommandResult { stdout: header, stderr: "{first}{cut_notice}{summary()}" }
     }
 
     expect read_file("state.csv") == state_header
 
     write_file("empty.csv", "")
-    for arguments in ["x -c table.csv", "capture -c table.csv --state empty.csv"] {
+    for arguments in ["x -c table.csv", "{with_table} --state empty.csv"] {
       result = run_command(arguments)
       expect result.exit_code == 2 and result.stderr.lines().size == 1
     }

@@ -1,5 +1,5 @@
 import ./calibration_file
-import ./fake_probe { Sample, state_of }
+import ./fake_probe { Sample, capture_of, state_of }
 
 data Output { rows: List<Text>, notices: List<Text>, tally: Tally, state: State }
 
@@ -24,8 +24,6 @@ fn output_of(bytes: [u8], known: State = Map(), only: u32? = none) -> Output {
   expect text.starts_with(header)
   Output { rows: text.trim_prefix(header).lines().map(line => Text(line)), notices, tally, state }
 }
-
-fn capture_of(samples: [Sample]) -> List<u8> { samples.flat_map(sample => sample.bytes()) }
 
 test "each channel is calibrated as of its own packet's time" {
   counts: [u16?; 8] = [1000, none, none, none, none, none, none, 0]
