@@ -2,6 +2,8 @@
 import server/scenarios { CommandResult, read_file, run_command, start_command, write_file }
 import ./fake_probe { Sample, capture_of }
 
+// ## Fixtures
+
 const columns = "probe,channel,effective,offset,scale"
 const header = "time,probe,channel,concentration,status,counts,calibration,boot,sequence\n"
 const state_header = "probe,boot,sequence,time\n"
@@ -66,12 +68,21 @@ fn counted(count: Int, noun: Str) -> Text {
   if count == 1 { "1 {noun}" } else { "{count} {noun}s" }
 }
 
+// ## A capture, and the exit codes
+
 test "a clean capture exits with 0, even if a reading is uncalibrated" with scenarios {
   with_capture(capture_of([fifth, neighbor]), () => {
     expect run_command("capture --calibration table.csv") == CommandResult {
       stdout: "{header}{fifth_row}{neighbor_rows}",
       stderr: summary(accepted: 2, readings: 3, uncalibrated: 2),
     }
+  })
+}
+
+test "an empty capture on standard input gives just the header" with scenarios {
+  with_capture([], () => {
+    expect run_command("- -c table.csv", input: "")
+      == CommandResult { stdout: header, stderr: summary() }
   })
 }
 
@@ -102,21 +113,9 @@ test "missing packets change neither the summary nor the exit code" with scenari
   })
 }
 
-test "an empty capture on standard input gives just the header" with scenarios {
-  with_capture([], () => {
-    expect run_command("- -c table.csv", input: "")
-      == CommandResult { stdout: header, stderr: summary() }
-  })
-}
-
-test "a note that isn't UTF-8 doesn't spoil the table" with scenarios {
-  with_capture(fifth.bytes(), () => {
-    write_file("table.csv", concat([
-      "{columns},note\n101,0,2026-01-15,-0.5,0.001,20 ",
-      [0xb0],
-      "C\n",
-    ]))
-    expect run_command(with_table).stdout == "{header}{fifth_row}"
+test "without a state file, a late packet is missing and then a straggler" with scenarios {
+  with_capture(capture_of([fifth, seventh, sixth]), () => {
+    expect_report(with_table, [fifth_row, seventh_row], "1 packet missing", exit_code: 1)
   })
 }
 
@@ -136,6 +135,16 @@ test "input that can't be used exits with 2, and prints no readings" with scenar
   })
 }
 
+test "a reader that goes away ends the tool with 141" with scenarios {
+  with_capture(fifth.bytes(), () => {
+    process = start_command(with_table)
+    process.close_output()
+    expect process.wait_for_exit(1m) == 141
+  })
+}
+
+// ## The calibration table
+
 test "a second table is refused, and doesn't replace the first" with scenarios {
   with_capture(fifth.bytes(), () => {
     write_file("newer.csv", "{columns}\n101,0,2026-02-01,0,0.02\n")
@@ -145,13 +154,101 @@ test "a second table is refused, and doesn't replace the first" with scenarios {
   })
 }
 
-test "a reader that goes away ends the tool with 141" with scenarios {
+test "a note that isn't UTF-8 doesn't spoil the table" with scenarios {
   with_capture(fifth.bytes(), () => {
-    process = start_command(with_table)
-    process.close_output()
-    expect process.wait_for_exit(1m) == 141
+    write_file("table.csv", concat([
+      "{columns},note\n101,0,2026-01-15,-0.5,0.001,20 ",
+      [0xb0],
+      "C\n",
+    ]))
+    expect run_command(with_table).stdout == "{header}{fifth_row}"
   })
 }
+
+test "a zero offset, and a negative or tiny scale, are used" with scenarios {
+  two_channels = Sample { ..fifth, counts: [2816, 12, none, none, none, none, none, none] }
+  with_capture(two_channels.bytes(), () => {
+    write_file("table.csv", "{columns}\n101,0,2026-01-15,0,-0.001\n101,1,2026-01-15,0.0,1e-30\n")
+    tiny = "0.000000000000000000000000000012"
+    rows = "2026-05-22T07:10:00Z,101,0,-2.816,calibrated,2816,2026-01-15T00:00:00Z,4,5\n"
+      + "2026-05-22T07:10:00Z,101,1,{tiny},calibrated,12,2026-01-15T00:00:00Z,4,5\n"
+    expect_report(with_table, [rows], "accepted")
+  })
+}
+
+test "a decimal comma that makes a scale zero refuses the table" with scenarios {
+  with_capture(fifth.bytes(), () => {
+    for rest in [
+      ",note\n101,0,2026-01-15,-0.5,0.001,methane\n101,0,2026-04-01,0,0,00102\n",
+      "\n101,0,2026-01-15,-0.5,0.001\n7,3,2026-01-15,1,-0.00e5\n",
+    ] {
+      write_file("table.csv", "{columns}{rest}")
+      expect run_command(with_state) == CommandResult {
+        exit_code: 2,
+        stderr: "gasprobe: table.csv: line 3: scale can't be zero: is there a decimal comma?\n",
+      }
+
+      expect read_file("state.csv") is none
+    }
+  })
+}
+
+const cut_notice = "the table's last line has no line ending: it may be cut short\n"
+
+test "a table that's cut inside its last number is used, with a notice" with scenarios {
+  with_capture(concat(["x", fifth.bytes()]), () => {
+    write_file("table.csv", "{columns}\n101,0,2026-01-01,0,1.02")
+    expect run_command(with_table) == CommandResult {
+      exit_code: 1,
+      stdout: "{header}2026-05-22T07:10:00Z,101,0,2872.32,calibrated,2816,2026-01-01T00:00:00Z,4,5\n",
+      stderr: "{cut_notice}byte 0: damaged: skipped 1 byte with no intact packet\n"
+        + summary(accepted: 1, damaged: 1, readings: 1),
+    }
+  })
+}
+
+test "wherever a table is cut, I'm told, unless it's just after a line ending" with scenarios {
+  with_capture(fifth.bytes(), () => {
+    whole = "{columns}\n101,0,2025-01-01,-1,2\r\n \n"
+      + "101,0,2026-01-01,0,\"1.02e-3\"\n101,1,2026-01-01,0,1.5e3\n"
+    for size in 0..=whole.size {
+      kept = whole[..size]
+      write_file("table.csv", kept)
+      result = run_command(with_table)
+      if result.exit_code == 2 {
+        expect result.stdout == "" and not result.stderr.contains(cut_notice)
+        expect not kept.ends_with("\n")
+      } else {
+        expect result.exit_code == 0
+        expect result.stderr.starts_with(cut_notice) == not kept.ends_with("\n")
+      }
+    }
+  })
+}
+
+test "the table's notice follows the state's, and isn't given by a run that's refused"
+    with scenarios {
+  with_capture([], () => {
+    write_file("table.csv", "{columns}\n101,0,2026-01-15,-0.5,0.001")
+    for (probe_option, first) in [
+      (" --probe 101", "no state file yet\n"),
+      ("", "starting a new state file\n"),
+    ] {
+      expect run_command("{with_state}{probe_option}")
+        == CommandResult { stdout: header, stderr: "{first}{cut_notice}{summary()}" }
+    }
+
+    expect read_file("state.csv") == state_header
+
+    write_file("empty.csv", "")
+    for arguments in ["x -c table.csv", "{with_table} --state empty.csv"] {
+      result = run_command(arguments)
+      expect result.exit_code == 2 and result.stderr.lines().size == 1
+    }
+  })
+}
+
+// ## The state file
 
 // What's remembered before the fifth packet, and after it.
 const earlier_state = "{state_header}101,4,4,2026-05-22T06:40:00Z\n"
@@ -175,6 +272,34 @@ test "a state file is started, and keeps a packet from being read twice" with sc
     }
 
     expect read_file("state.csv") == later_state
+  })
+}
+
+test "a run that exits with 1 makes the state file, even with no rows" with scenarios {
+  with_capture("x", () => {
+    result = run_command(with_state)
+    expect result.exit_code == 1 and result.stderr.starts_with("starting a new state file\nbyte 0")
+    expect read_file("state.csv") == state_header
+    expect run_command(with_state).stderr.starts_with("byte 0")
+  })
+}
+
+test "three downloads that overlap give each reading once" with scenarios {
+  with_capture(capture_of([fifth, sixth, neighbor]), () => {
+    expect_report(with_state, [fifth_row, sixth_row, neighbor_rows], "starting")
+
+    write_file("capture", capture_of([sixth, neighbor, seventh]))
+    expect_report(with_state, [seventh_row], "probe 102: silent", exit_code: 1)
+
+    write_file("capture", capture_of([fifth, sent(102, 2, 9, 90, 320), sent(102, 1, 78, 70, 315)]))
+    expect_report(
+      with_state,
+      ["2026-05-22T08:30:00Z,102,0,,uncalibrated,320,,2,9\n"],
+      "restarted",
+      exit_code: 1,
+    )
+    expect read_file("state.csv")
+      == "{state_header}101,4,7,2026-05-22T08:10:00Z\n102,2,9,2026-05-22T08:30:00Z\n"
   })
 }
 
@@ -202,12 +327,24 @@ test "a silent probe keeps its row, and doesn't change the exit code" with scena
   })
 }
 
-test "a run that exits with 1 makes the state file, even with no rows" with scenarios {
-  with_capture("x", () => {
-    result = run_command(with_state)
-    expect result.exit_code == 1 and result.stderr.starts_with("starting a new state file\nbyte 0")
-    expect read_file("state.csv") == state_header
-    expect run_command(with_state).stderr.starts_with("byte 0")
+test "an edited state file is used and tidied, unless it lists a probe twice" with scenarios {
+  with_capture(capture_of([sent(101, 4, 1, 10, 2816), sent(9, 2, 50, 10, 12)]), () => {
+    night = "2026-03-01T23:50:00Z"
+    edited = "\u{feff}{state_header}101,4,4294967294,{night}\n\n9,3,0,{night}\n"
+    write_file("state.csv", edited.replace("\n", "\r\n"))
+    expect_report(
+      with_state,
+      [fifth_row.replace("4,5\n", "4,1\n")],
+      "2 packets missing",
+      exit_code: 1,
+    )
+    expect read_file("state.csv") == "{state_header}9,3,0,{night}\n101,4,1,2026-05-22T07:10:00Z\n"
+
+    write_file("state.csv", "{state_header}101,4,4,{night}\n101,4,2,2026-03-01T23:30:00Z\n")
+    expect run_command(with_state) == CommandResult {
+      exit_code: 2,
+      stderr: "gasprobe: state.csv: line 3: an earlier row has the same probe\n",
+    }
   })
 }
 
@@ -273,51 +410,7 @@ test "no kill, power cut or disk fault leaves the state half written" with scena
   })
 }
 
-test "three downloads that overlap give each reading once" with scenarios {
-  with_capture(capture_of([fifth, sixth, neighbor]), () => {
-    expect_report(with_state, [fifth_row, sixth_row, neighbor_rows], "starting")
-
-    write_file("capture", capture_of([sixth, neighbor, seventh]))
-    expect_report(with_state, [seventh_row], "probe 102: silent", exit_code: 1)
-
-    write_file("capture", capture_of([fifth, sent(102, 2, 9, 90, 320), sent(102, 1, 78, 70, 315)]))
-    expect_report(
-      with_state,
-      ["2026-05-22T08:30:00Z,102,0,,uncalibrated,320,,2,9\n"],
-      "restarted",
-      exit_code: 1,
-    )
-    expect read_file("state.csv")
-      == "{state_header}101,4,7,2026-05-22T08:10:00Z\n102,2,9,2026-05-22T08:30:00Z\n"
-  })
-}
-
-test "an edited state file is used and tidied, unless it lists a probe twice" with scenarios {
-  with_capture(capture_of([sent(101, 4, 1, 10, 2816), sent(9, 2, 50, 10, 12)]), () => {
-    night = "2026-03-01T23:50:00Z"
-    edited = "\u{feff}{state_header}101,4,4294967294,{night}\n\n9,3,0,{night}\n"
-    write_file("state.csv", edited.replace("\n", "\r\n"))
-    expect_report(
-      with_state,
-      [fifth_row.replace("4,5\n", "4,1\n")],
-      "2 packets missing",
-      exit_code: 1,
-    )
-    expect read_file("state.csv") == "{state_header}9,3,0,{night}\n101,4,1,2026-05-22T07:10:00Z\n"
-
-    write_file("state.csv", "{state_header}101,4,4,{night}\n101,4,2,2026-03-01T23:30:00Z\n")
-    expect run_command(with_state) == CommandResult {
-      exit_code: 2,
-      stderr: "gasprobe: state.csv: line 3: an earlier row has the same probe\n",
-    }
-  })
-}
-
-test "without a state file, a late packet is missing and then a straggler" with scenarios {
-  with_capture(capture_of([fifth, seventh, sixth]), () => {
-    expect_report(with_table, [fifth_row, seventh_row], "1 packet missing", exit_code: 1)
-  })
-}
+// ## One probe's readings
 
 test "--probe prints one probe's rows, and tells of the whole capture" with scenarios {
   with_capture(concat(["xyz", capture_of([fifth, neighbor, sixth])]), () => {
@@ -406,34 +499,6 @@ test "--probe says that there's no state file yet, and doesn't make one" with sc
   })
 }
 
-test "a decimal comma that makes a scale zero refuses the table" with scenarios {
-  with_capture(fifth.bytes(), () => {
-    for rest in [
-      ",note\n101,0,2026-01-15,-0.5,0.001,methane\n101,0,2026-04-01,0,0,00102\n",
-      "\n101,0,2026-01-15,-0.5,0.001\n7,3,2026-01-15,1,-0.00e5\n",
-    ] {
-      write_file("table.csv", "{columns}{rest}")
-      expect run_command(with_state) == CommandResult {
-        exit_code: 2,
-        stderr: "gasprobe: table.csv: line 3: scale can't be zero: is there a decimal comma?\n",
-      }
-
-      expect read_file("state.csv") is none
-    }
-  })
-}
-
-test "a zero offset, and a negative or tiny scale, are used" with scenarios {
-  two_channels = Sample { ..fifth, counts: [2816, 12, none, none, none, none, none, none] }
-  with_capture(two_channels.bytes(), () => {
-    write_file("table.csv", "{columns}\n101,0,2026-01-15,0,-0.001\n101,1,2026-01-15,0.0,1e-30\n")
-    tiny = "0.000000000000000000000000000012"
-    rows = "2026-05-22T07:10:00Z,101,0,-2.816,calibrated,2816,2026-01-15T00:00:00Z,4,5\n"
-      + "2026-05-22T07:10:00Z,101,1,{tiny},calibrated,12,2026-01-15T00:00:00Z,4,5\n"
-    expect_report(with_table, [rows], "accepted")
-  })
-}
-
 test "looking at one probe doesn't take it out of the daily run" with scenarios {
   with_capture(capture_of([fifth, neighbor, fifth, sixth]), () => {
     if each(false, true) {
@@ -442,60 +507,5 @@ test "looking at one probe doesn't take it out of the daily run" with scenarios 
 
     expect_report("{with_state} --probe 101", [fifth_row, sixth_row], "repeat", exit_code: 1)
     expect_report(with_state, [fifth_row, neighbor_rows, sixth_row], "repeat", exit_code: 1)
-  })
-}
-
-const cut_notice = "the table's last line has no line ending: it may be cut short\n"
-
-test "a table that's cut inside its last number is used, with a notice" with scenarios {
-  with_capture(concat(["x", fifth.bytes()]), () => {
-    write_file("table.csv", "{columns}\n101,0,2026-01-01,0,1.02")
-    expect run_command(with_table) == CommandResult {
-      exit_code: 1,
-      stdout: "{header}2026-05-22T07:10:00Z,101,0,2872.32,calibrated,2816,2026-01-01T00:00:00Z,4,5\n",
-      stderr: "{cut_notice}byte 0: damaged: skipped 1 byte with no intact packet\n"
-        + summary(accepted: 1, damaged: 1, readings: 1),
-    }
-  })
-}
-
-test "wherever a table is cut, I'm told, unless it's just after a line ending" with scenarios {
-  with_capture(fifth.bytes(), () => {
-    whole = "{columns}\n101,0,2025-01-01,-1,2\r\n \n"
-      + "101,0,2026-01-01,0,\"1.02e-3\"\n101,1,2026-01-01,0,1.5e3\n"
-    for size in 0..=whole.size {
-      kept = whole[..size]
-      write_file("table.csv", kept)
-      result = run_command(with_table)
-      if result.exit_code == 2 {
-        expect result.stdout == "" and not result.stderr.contains(cut_notice)
-        expect not kept.ends_with("\n")
-      } else {
-        expect result.exit_code == 0
-        expect result.stderr.starts_with(cut_notice) == not kept.ends_with("\n")
-      }
-    }
-  })
-}
-
-test "the table's notice follows the state's, and isn't given by a run that's refused"
-    with scenarios {
-  with_capture([], () => {
-    write_file("table.csv", "{columns}\n101,0,2026-01-15,-0.5,0.001")
-    for (probe_option, first) in [
-      (" --probe 101", "no state file yet\n"),
-      ("", "starting a new state file\n"),
-    ] {
-      expect run_command("{with_state}{probe_option}")
-        == CommandResult { stdout: header, stderr: "{first}{cut_notice}{summary()}" }
-    }
-
-    expect read_file("state.csv") == state_header
-
-    write_file("empty.csv", "")
-    for arguments in ["x -c table.csv", "{with_table} --state empty.csv"] {
-      result = run_command(arguments)
-      expect result.exit_code == 2 and result.stderr.lines().size == 1
-    }
   })
 }
