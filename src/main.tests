@@ -119,6 +119,30 @@ test "without a state file, a late packet is missing and then a straggler" with 
   })
 }
 
+test "damaged packets side by side are one stretch, and count as missing" with scenarios {
+  var wrong_boot = sixth.bytes()
+  wrong_boot[9] = 9
+  with_capture(concat([fifth.bytes(), wrong_boot, sixth.bytes()[..17], seventh.bytes()]), () => {
+    expect run_command(with_table) == CommandResult {
+      exit_code: 1,
+      stdout: "{header}{fifth_row}{seventh_row}",
+      stderr: "byte 40: damaged: skipped 57 bytes with no intact packet\n"
+        + "byte 97: probe 101, boot 4, sequence 7: accepted: 1 packet missing after sequence 5\n"
+        + summary(accepted: 2, damaged: 57, readings: 2),
+    }
+  })
+}
+
+test "a packet with no channels counts, and a reading may be negative or of no counts"
+    with scenarios {
+  low = Sample { ..sixth, counts: [100, none, none, none, none, none, 0, none] }
+  with_capture(capture_of([Sample { ..fifth, counts: [none; 8] }, fifth, low]), () => {
+    rows = "2026-05-22T07:40:00Z,101,0,-0.4,calibrated,100,2026-01-15T00:00:00Z,4,6\n"
+      + "2026-05-22T07:40:00Z,101,6,,uncalibrated,0,,4,6\n"
+    expect_report(with_table, [rows], "repeat", exit_code: 1)
+  })
+}
+
 test "input that can't be used exits with 2, and prints no readings" with scenarios {
   with_capture(fifth.bytes(), () => {
     write_file("bad.csv", "{columns}\n101,0,2026-01-15,0,x\n")
@@ -154,6 +178,30 @@ test "a second table is refused, and doesn't replace the first" with scenarios {
   })
 }
 
+test "a clock that's set back a second gets the calibration before" with scenarios {
+  with_capture(
+    capture_of([fifth, Sample { ..fifth, sequence: 6, seconds: fifth.seconds - 1 }]),
+    () => {
+      write_file(
+        "table.csv",
+        "{columns}\n101,0,2026-05-22T09:10:00+02:00,0,0.002\n101,0,2026-01-15,-0.5,0.001\n",
+      )
+      rows = "2026-05-22T07:10:00Z,101,0,5.632,calibrated,2816,2026-05-22T07:10:00Z,4,5\n"
+        + "2026-05-22T07:09:59Z,101,0,2.316,calibrated,2816,2026-01-15T00:00:00Z,4,6\n"
+      expect_report(with_table, [rows], summary(accepted: 2, readings: 2))
+    },
+  )
+}
+
+test "a spreadsheet's table is used, even with a sign on its probe" with scenarios {
+  with_capture(fifth.bytes(), () => {
+    text = "\u{feff}Scale, Offset,Note,Effective,Channel,PROBE\r\n,,,,,\r\n"
+      + "1E-03, -.5 ,\"methane, %\",2026-01-15,0,+101\r\n"
+    write_file("table.csv", text)
+    expect_report(with_table, [fifth_row], summary(accepted: 1, readings: 1))
+  })
+}
+
 test "a note that isn't UTF-8 doesn't spoil the table" with scenarios {
   with_capture(fifth.bytes(), () => {
     write_file("table.csv", concat([
@@ -173,6 +221,25 @@ test "a zero offset, and a negative or tiny scale, are used" with scenarios {
     rows = "2026-05-22T07:10:00Z,101,0,-2.816,calibrated,2816,2026-01-15T00:00:00Z,4,5\n"
       + "2026-05-22T07:10:00Z,101,1,{tiny},calibrated,12,2026-01-15T00:00:00Z,4,5\n"
     expect_report(with_table, [rows], "accepted")
+  })
+}
+
+test "two rows for one moment, or a row between stray quotes, refuse the table" with scenarios {
+  with_capture(fifth.bytes(), () => {
+    for (rest, message) in [
+      (
+        "\n101,0,2026-01-15,-0.5,0.001\n101,0,2026-01-15T01:00:00+01:00,0,0.002\n",
+        "an earlier row has the same probe, channel and date",
+      ),
+      (
+        ",note\n101,0,2026-01-15,0,1,methane\n101,0,2026-02-01,0,2,\"\n101,0,2026-03-01,0,3,\"\n",
+        "a quote isn't closed until a later line, and seems to enclose another row",
+      ),
+    ] {
+      write_file("table.csv", "{columns}{rest}")
+      expect run_command(with_table)
+        == CommandResult { exit_code: 2, stderr: "gasprobe: table.csv: line 3: {message}\n" }
+    }
   })
 }
 
@@ -315,6 +382,13 @@ test "a counter may roll over between two runs, with nothing missing" with scena
   })
 }
 
+test "half the range from the state file is ambiguous, and one less is fresh" with scenarios {
+  with_capture(capture_of([fifth, Sample { ..sixth, sequence: 4 }]), () => {
+    write_file("state.csv", "{state_header}101,4,2147483653,2026-01-15T00:00:00Z\n")
+    expect_report(with_state, [sixth_row.replace("4,6\n", "4,4\n")], "ambiguous", exit_code: 1)
+  })
+}
+
 test "a silent probe keeps its row, and doesn't change the exit code" with scenarios {
   with_capture([], () => {
     write_file("state.csv", earlier_state)
@@ -352,11 +426,13 @@ test "a state file that can't be used exits with 2, and prints no readings" with
   with_capture(fifth.bytes(), () => {
     write_file("empty.csv", "")
     write_file("bad.csv", "{earlier_state}8,1,0\n")
+    write_file("signed.csv", "{state_header}+101,4,4,2026-03-01T23:50:00Z\n")
     write_file("copy", fifth.bytes())
     write_file("folder/other", "")
     for (path, message) in [
       ("empty.csv", "empty.csv: the file is empty"),
       ("bad.csv", "bad.csv: line 3: a row must have 4 cells"),
+      ("signed.csv", "signed.csv: line 2: probe must be a whole number from 0 to 4294967295"),
       ("copy", "copy: line 1: the header must be probe,boot,sequence,time"),
       ("capture", "the capture and the state file are the same file or stream"),
       ("folder", `"folder": it's a folder`),
