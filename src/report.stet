@@ -7,6 +7,7 @@ import ./expected
 import ./freshness { Position, State, Tracker }
 import ./notice { Notice }
 import ./packet { Channel, Packet }
+import ./roll_call { RollCall }
 
 const header = "time,probe,channel,concentration,status,counts,calibration,boot,sequence\n"
 
@@ -81,13 +82,32 @@ pub fn decode<E>(
     }
   }
 
-  var tracker = Tracker.new(known), tally = Tally {}
+  write(header)
+  (outcome, roll) = walk(bytes, calibrations, known, only, write, notify)
+  for at, entry in roll.silent() {
+    invariant tell.calls.size == expected.notices(known, pieces).size + at
 
-  // Comparing the state before and after wouldn't do, since a counter can come full circle.
-  var unheard = Set.of(known.keys())
+    tell(:silent(entry.key, entry.value.measured_at), notify)
+  }
+
+  outcome
+}
+
+// Reports each piece of the capture in turn. The loop's invariants say that decode's claims hold
+// for the pieces that are done.
+fn walk<E>(
+  bytes: [u8],
+  calibrations: Table,
+  known: State,
+  only: u32?,
+  write: fn([u8]) fails E,
+  notify: fn(Str),
+) -> (Outcome, RollCall) {
+  spec pieces = capture.pieces_of(bytes)
   spec var done: [Piece] = []
   proof capture.pieces_cover_the_capture(bytes)
-  write(header)
+
+  var tracker = Tracker.new(known), roll = RollCall.new(known), tally = Tally {}
   for piece in capture.pieces(bytes) {
     invariant pieces == done + _rest.remaining()
     invariant every probe: u32 {
@@ -95,22 +115,15 @@ pub fn decode<E>(
         == expected.last_packet(known, expected.accepted(known, done), probe)
     }
 
-    invariant every probe: u32 {
-      unheard.has(probe)
-        == (known.has(probe) and expected.accepted(known, done).all(found => found.probe != probe))
-    }
-
+    invariant identical(roll.known, known) and roll.accepted == expected.accepted(known, done)
     invariant write_rows.calls.size == expected.shown(expected.accepted(known, done), only).size
     invariant tell.calls.size == expected.notices(known, done).size
     invariant tally.is_for(known, only, done, calibrations)
     invariant tally.rejected >= 0 and tally.damaged_bytes >= 0 and tally.accepted <= done.size
     invariant tally.is_clean() == (tally.accepted == done.size)
 
-    spec earlier = done
     spec done = done + [piece]
-    prove done[..done.size - 1] == earlier
-    prove pieces == done + pieces[done.size..]
-    proof expected.lists_only_grow(known, done, pieces[done.size..])
+    proof expected.lists_only_grow(known, only, done, pieces[done.size..])
     match piece {
       :damage(span) => {
         tally.damaged_bytes += span.end - span.start
@@ -130,7 +143,7 @@ pub fn decode<E>(
         }
 
         tally.accepted += 1
-        unheard.swap_remove(found.probe)
+        roll.hear(found)
         if only is none or only == found.probe {
           write_rows(found, calibrations, write, edit tally)
         }
@@ -138,20 +151,7 @@ pub fn decode<E>(
     }
   }
 
-  listed = freshness.by_probe(known)
-  silent = listed.filter(entry => unheard.has(entry.key))
-  proof filter_same(
-    listed,
-    entry => unheard.has(entry.key),
-    entry => accepted.all(found => found.probe != entry.key),
-  )
-  for at, entry in silent {
-    invariant tell.calls.size == expected.notices(known, pieces).size + at
-
-    tell(:silent(entry.key, entry.value.measured_at), notify)
-  }
-
-  Outcome { tally, state: tracker.last_accepted }
+  (Outcome { tally, state: tracker.last_accepted }, roll)
 }
 
 fn write_rows<E>(found: Packet, calibrations: Table, write: fn([u8]) fails E, edit tally: Tally) {

@@ -1,12 +1,12 @@
 // The inductions behind the claims of expected.stet and report.stet.
 part of expected
 
-pub proof fn lists_only_grow(known: State, done: [Piece], rest: [Piece]) {
+pub proof fn lists_only_grow(known: State, only: u32?, done: [Piece], rest: [Piece]) {
   decreases rest.size
-  claim accepted(known, done).is_prefix_of(accepted(known, done + rest))
+  claim shown(accepted(known, done), only).is_prefix_of(shown(accepted(known, done + rest), only))
   claim notices(known, done).is_prefix_of(notices(known, done + rest))
 
-  if rest.size > 0 { lists_only_grow(known, done, rest[..rest.size - 1]) }
+  if rest.size > 0 { lists_only_grow(known, only, done, rest[..rest.size - 1]) }
 }
 
 pub proof fn measured_channel_is_next(found: Packet, channel: Int, end: Int) {
