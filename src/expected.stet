@@ -68,19 +68,28 @@ pub spec fn damaged_bytes(pieces: [Piece]) -> Int {
   pieces.sum(piece => if piece is :damage(span) { span.end - span.start } else { 0 })
 }
 
-// The channels below `end` that a packet measured.
-pub spec fn measured_channels(found: Packet, end: Int) -> [Int] {
-  range_list(0, end).filter(channel => channel < 8 and found.counts[channel] is not none)
+// This is the layout's number. It isn't taken from packet.stet, whose code is being checked.
+pub const channel_count = 8
+
+pub spec fn measured_channels(found: Packet) -> [Int] { measured_below(found, channel_count) }
+
+pub spec fn measured_below(found: Packet, end: Int) -> [Int] {
+  range_list(0, end)
+    .filter(channel => channel < channel_count and found.counts[channel] is not none)
 }
 
-// Counts the measured channels below `end` that had no calibration yet.
-pub spec fn uncalibrated(found: Packet, end: Int, calibrations: Table) -> Int {
-  if not (0 < end <= 8) { return 0 }
+// Counts the measured channels that had no calibration yet.
+pub spec fn uncalibrated(found: Packet, calibrations: Table) -> Int {
+  uncalibrated_below(found, channel_count, calibrations)
+}
+
+spec fn uncalibrated_below(found: Packet, end: Int, calibrations: Table) -> Int {
+  if not (0 < end <= channel_count) { return 0 }
   channel = end - 1
   known = calibrations.calibrations(Sensor { probe: found.probe, channel })
   is_flagged =
     found.counts[channel] is not none and known.all(each => each.effective > found.measured_at)
-  uncalibrated(found, channel, calibrations) + Int(is_flagged)
+  uncalibrated_below(found, channel, calibrations) + Int(is_flagged)
 }
 
 // The rest of this file checks those definitions against the harm that they must prevent.

@@ -26,8 +26,8 @@ spec fn Tally.is_for(self, known: State, only: u32?, pieces: [Piece], calibratio
   @accepted == accepted.size
     and @rejected == pieces.count(piece => piece is :packet(_, _)) - accepted.size
     and @damaged_bytes == expected.damaged_bytes(pieces)
-    and @readings == shown.sum(found => expected.measured_channels(found, 8).size)
-    and @uncalibrated == shown.sum(found => expected.uncalibrated(found, 8, calibrations))
+    and @readings == shown.sum(found => expected.measured_channels(found).size)
+    and @uncalibrated == shown.sum(found => expected.uncalibrated(found, calibrations))
 }
 
 pub fn Tally.is_clean(self) -> Bool { @rejected == 0 and @damaged_bytes == 0 }
@@ -155,7 +155,7 @@ fn walk<E>(
 }
 
 fn write_rows<E>(found: Packet, calibrations: Table, write: fn([u8]) fails E, edit tally: Tally) {
-  spec channels = expected.measured_channels(found, 8)
+  spec channels = expected.measured_channels(found)
 
   // Each channel that was measured gets one row, in order, and no other does.
   claim before write_row(line, _) {
@@ -166,15 +166,15 @@ fn write_rows<E>(found: Packet, calibrations: Table, write: fn([u8]) fails E, ed
   claim if succeeds { write_row.calls.size == channels.size }
   claim if succeeds { tally.readings == old tally.readings + channels.size }
   claim if succeeds {
-    tally.uncalibrated == old tally.uncalibrated + expected.uncalibrated(found, 8, calibrations)
+    tally.uncalibrated == old tally.uncalibrated + expected.uncalibrated(found, calibrations)
   }
 
   for channel, slot in found.counts {
-    invariant write_row.calls.size == expected.measured_channels(found, channel).size
+    invariant write_row.calls.size == expected.measured_below(found, channel).size
 
     counts = slot else continue
     chosen = calibrations.in_effect(Sensor { probe: found.probe, channel }, found.measured_at)
-    proof expected.measured_channel_is_next(found, channel, 8)
+    proof expected.measured_channel_is_next(found, channel, expected.channel_count)
     write_row(row(found, channel, counts, chosen), write)
     tally.readings += 1
     if chosen is none { tally.uncalibrated += 1 }
@@ -188,7 +188,7 @@ fn tell(told: Notice, notify: fn(Str)) { notify(told.text()) }
 // Whether a line has this channel's counts, and the calibration for its own probe, channel and
 // time.
 spec fn is_row_for(line: [u8], found: Packet, channel: Int, calibrations: Table) -> Bool {
-  if not (0 <= channel < 8) { return false }
+  if not (0 <= channel < expected.channel_count) { return false }
   counts = found.counts[channel] else return false
   chosen = calibrations.in_effect(Sensor { probe: found.probe, channel }, found.measured_at)
   line == row(found, channel, counts, chosen)

@@ -10,9 +10,9 @@ pub proof fn lists_only_grow(known: State, only: u32?, done: [Piece], rest: [Pie
 }
 
 pub proof fn measured_channel_is_next(found: Packet, channel: Int, end: Int) {
-  require 0 <= channel < end <= 8, found.counts[channel] is not none
+  require 0 <= channel < end <= channel_count, found.counts[channel] is not none
   decreases end
-  claim measured_channels(found, end).get(measured_channels(found, channel).size) == channel
+  claim measured_below(found, end).get(measured_below(found, channel).size) == channel
 
   if channel + 1 < end { measured_channel_is_next(found, channel, end - 1) }
 }
