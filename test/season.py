@@ -7,6 +7,7 @@ each probe's packets with a number that never rolls over. An argument sets how m
 import collections
 import datetime
 import decimal
+import functools
 import os
 import random
 import signal
@@ -22,23 +23,36 @@ PACKETS = int(sys.argv[1]) if len(sys.argv) > 1 else 100_000
 STEADY = range(50)
 JUMPY = [2**16, 2**24 + 1, 2**31, 2**32 - 1]  # These skip about half the range now and then.
 PROBES = [*STEADY, *JUMPY]
+PACKET_SIZE = 40
 RANGE = 2**32
 HALF = RANGE // 2
 START = 1767225600  # 2026-01-01T00:00:00Z
 DAY = 86400
 INTERVAL = 1200
+HEADER = "time,probe,channel,concentration,status,counts,calibration,boot,sequence"
+ACCEPTED = ["first", "restart", "fresh", "gap"]  # These kinds of verdict let a packet in.
 rng = random.Random(1)
 decimal.getcontext().prec = 100
-seen = collections.Counter()  # How often each kind of case came up.
 
 Sent = collections.namedtuple("Sent", "order probe boot number seconds counts")
-Cut = collections.namedtuple("Cut", "offset row_count last_accepted")
+
+# Some bytes of the capture, and the packet that they hold, which is None if it was damaged.
+Piece = collections.namedtuple("Piece", "data sent")
+
+# An intact packet, its probe's last accepted one, and the verdict on it.
+Judged = collections.namedtuple("Judged", "offset sent last kind words")
+
+# What a run should give. `state` maps each probe to its last accepted packet.
+Report = collections.namedtuple("Report", "rows notices packet_counts exit_code state")
 
 
+@functools.cache
 def stamp(seconds):
     moment = datetime.datetime.fromtimestamp(seconds, datetime.timezone.utc)
     return moment.strftime("%Y-%m-%dT%H:%M:%SZ")
 
+
+# The simulation
 
 def effective_time(day):
     """Returns midnight, or a time within a second of one at which the probes measure."""
@@ -112,6 +126,28 @@ def damage(intact):
     ])
 
 
+def received_pieces():
+    for sent in arrivals():
+        intact = packet(sent.probe, sent.boot, sent.number % RANGE, sent.seconds, sent.counts)
+        yield Piece(damage(intact), None) if rng.random() < 0.05 else Piece(intact, sent)
+
+
+def bytes_of(pieces):
+    return b"".join(piece.data for piece in pieces)
+
+
+def cut_into_parts(pieces):
+    """Some of the parts are short enough to leave probes silent."""
+    starts = [at for at in range(len(pieces)) if at % (PACKETS // 5) in [0, 1, 40]]
+    return [pieces[start:end] for start, end in zip(starts, starts[1:] + [len(pieces)])]
+
+
+# The model
+
+def counted(count, noun):
+    return f"1 {noun}" if count == 1 else f"{count:,} {noun}s"
+
+
 def verdict(last, sent):
     """Returns the kind of verdict, and the words of its notice if it has one."""
     if last is None:
@@ -123,30 +159,38 @@ def verdict(last, sent):
 
     # The counter can't show whole turns, so the shorter way round is the one that counts.
     ahead, behind = (sent.number - last.number) % RANGE, (last.number - sent.number) % RANGE
-    if abs(ahead - HALF) <= 1:
-        seen[f"half the range {ahead - HALF:+}"] += 1
     if ahead == 0:
         return "repeat", "rejected: repeat of the last accepted sequence number"
     if ahead == 1:
         return "fresh", None
     sequence = last.number % RANGE
     if ahead < behind:
-        packets = "1 packet" if ahead == 2 else f"{ahead - 1:,} packets"
-        return "gap", f"accepted: {packets} missing after sequence {sequence}"
+        return "gap", f"accepted: {counted(ahead - 1, 'packet')} missing after sequence {sequence}"
     if behind < ahead:
         return "straggler", f"rejected: straggler, behind sequence {sequence}"
     reason = f"ambiguous, exactly half the counter's range from sequence {sequence}"
     return "ambiguous", f"rejected: {reason}"
 
 
+def judge(pieces, known):
+    """Returns the verdict on each intact packet, and the state that they leave."""
+    judged, state, offset = [], dict(known), 0
+    for data, sent in pieces:
+        if sent:
+            last = state.get(sent.probe)
+            kind, words = verdict(last, sent)
+            judged.append(Judged(offset, sent, last, kind, words))
+            if kind in ACCEPTED:
+                state[sent.probe] = sent
+        offset += len(data)
+    return judged, state
+
+
 def expected_rows(table, sent):
     for channel, count in sent.counts.items():
         middle = f",uncalibrated,{count},"
-        history = table[sent.probe, channel]
-        seen["measured a second too early"] += any(row[0] == sent.seconds + 1 for row in history)
-        if in_effect := [row for row in history if row[0] <= sent.seconds]:
+        if in_effect := [row for row in table[sent.probe, channel] if row[0] <= sent.seconds]:
             effective, offset, scale = max(in_effect)
-            seen["measured at the very second"] += effective == sent.seconds
             value = (count * decimal.Decimal(scale) + decimal.Decimal(offset)).normalize()
             middle = f"{value:f},calibrated,{count},{stamp(effective)}"
         position = f"{sent.boot},{sent.number % RANGE}"
@@ -158,129 +202,80 @@ def damage_notices(start, end):
         yield f"byte {start}: damaged: skipped {end - start:,} bytes with no intact packet"
 
 
-def write_capture(capture, table):
-    """Returns the lines that are expected on each stream, and some places to cut the capture."""
-    last_accepted, rows, notices, cuts = {}, [], [], []
-    accepted, rejected, damaged_bytes, last_packet_end = 0, 0, 0, 0
-    for index, sent in enumerate(arrivals()):
-        if index % (PACKETS // 5) in [0, 1, 40]:  # The short parts leave some probes silent.
-            cuts.append(Cut(capture.tell(), len(rows), dict(last_accepted)))
-        sequence = sent.number % RANGE
-        intact = packet(sent.probe, sent.boot, sequence, sent.seconds, sent.counts)
-        if rng.random() < 0.05:
-            damaged_bytes += capture.write(damage(intact))
-            continue
-        offset = capture.tell()
-        notices.extend(damage_notices(last_packet_end, offset))
-        last_packet_end = offset + capture.write(intact)
-
-        last = last_accepted.get(sent.probe)
-        kind, words = verdict(last, sent)
-        seen[kind] += 1
+def expected_notices(judged, capture_size):
+    last_packet_end = 0
+    for offset, sent, _, _, words in judged:
+        yield from damage_notices(last_packet_end, offset)
+        last_packet_end = offset + PACKET_SIZE
         if words:
-            heading = f"byte {offset}: probe {sent.probe}, boot {sent.boot}, sequence {sequence}"
-            notices.append(f"{heading}: {words}")
+            position = f"boot {sent.boot}, sequence {sent.number % RANGE}"
+            yield f"byte {offset}: probe {sent.probe}, {position}: {words}"
+    yield from damage_notices(last_packet_end, capture_size)
 
-        # Without jumps, the verdict follows from the order in which packets were really sent.
-        is_accepted = kind in ["first", "restart", "fresh", "gap"]
-        assert sent.probe in JUMPY or is_accepted == (last is None or sent.order > last.order)
-        if is_accepted:
-            seen["clock set back"] += last is not None and sent.seconds < last.seconds
-            seen["rollover"] += kind in ["fresh", "gap"] and sequence < last.number % RANGE
-            last_accepted[sent.probe] = sent
-            accepted += 1
-            rows.extend(expected_rows(table, sent))
-        else:
-            rejected += 1
 
-    notices.extend(damage_notices(last_packet_end, capture.tell()))
-    uncalibrated = sum(",uncalibrated," in row for row in rows)
-    summary = (
-        f"{accepted:,} packets accepted, {rejected:,} rejected, "
-        f"{damaged_bytes:,} damaged bytes skipped; "
-        f"{len(rows):,} readings, {uncalibrated:,} uncalibrated"
+def silence_notices(known, state):
+    for probe, last in sorted(known.items()):
+        if state[probe] is last:
+            yield f"probe {probe}: silent: nothing accepted since {stamp(last.seconds)}"
+
+
+def expected_report(table, pieces, known):
+    judged, state = judge(pieces, known)
+    accepted = [each.sent for each in judged if each.kind in ACCEPTED]
+    rejected = len(judged) - len(accepted)
+    damaged_bytes = sum(len(piece.data) for piece in pieces if not piece.sent)
+    return Report(
+        rows=[row for sent in accepted for row in expected_rows(table, sent)],
+        notices=[*expected_notices(judged, len(bytes_of(pieces))), *silence_notices(known, state)],
+        packet_counts=(
+            f"{counted(len(accepted), 'packet')} accepted, {rejected:,} rejected, "
+            f"{counted(damaged_bytes, 'damaged byte')} skipped"
+        ),
+        exit_code=0 if len(accepted) == len(pieces) else 1,
+        state=state,
     )
-    header = "time,probe,channel,concentration,status,counts,calibration,boot,sequence"
-    cuts.append(Cut(capture.tell(), len(rows), last_accepted))
-    return [header] + rows, notices + [summary], cuts
 
 
-def expect_lines(text, lines):
-    for actual, expected in zip(text.splitlines(), lines, strict=True):
-        assert actual == expected, f"expected {expected}, but got {actual}"
+def summary(report):
+    uncalibrated = sum(",uncalibrated," in row for row in report.rows)
+    readings = counted(len(report.rows), "reading")
+    return f"{report.packet_counts}; {readings}, {uncalibrated:,} uncalibrated"
 
 
-def command_with_state(capture):
-    return [os.environ["PROGRAM"], capture, "-c", "table.csv", "--state", "state.csv"]
+# Checks of the simulation and the model
+
+def check_verdicts_follow_sending_order(judged):
+    """Without jumps, the verdict follows from the order in which packets were really sent."""
+    for _, sent, last, kind, _ in judged:
+        if sent.probe not in JUMPY:
+            assert (kind in ACCEPTED) == (last is None or sent.order > last.order)
 
 
-def expect_state(last_accepted):
-    lines = [
-        f"{probe},{last.boot},{last.number % RANGE},{stamp(last.seconds)}"
-        for probe, last in sorted(last_accepted.items())
-    ]
-    with open("state.csv") as file:
-        expect_lines(file.read(), ["probe,boot,sequence,time"] + lines)
+def cases_of(table, judged):
+    """Yields each kind of case that one packet is an example of."""
+    _, sent, last, kind, _ = judged
+    yield kind
+    if last and sent.boot == last.boot:
+        past_half = (sent.number - last.number) % RANGE - HALF
+        if abs(past_half) <= 1:
+            yield f"half the range {past_half:+}"
+    if kind not in ACCEPTED:
+        return
+    if last and sent.seconds < last.seconds:
+        yield "clock set back"
+    if kind in ["fresh", "gap"] and sent.number % RANGE < last.number % RANGE:
+        yield "rollover"
+    for channel in sent.counts:
+        times = [effective for effective, _, _ in table[sent.probe, channel]]
+        if sent.seconds in times:
+            yield "measured at the very second"
+        if sent.seconds + 1 in times:
+            yield "measured a second too early"
 
 
-def check_stopped_runs():
-    """The readings don't fit in a pipe, so each run is stopped while it's still writing."""
-    command = command_with_state("capture.bin")
-    for stop, cause in [
-        (lambda run: run.stdout.close(), signal.SIGPIPE),
-        (lambda run: run.kill(), signal.SIGKILL),
-    ]:
-        with subprocess.Popen(command, stdout=subprocess.PIPE, stderr=subprocess.DEVNULL) as run:
-            run.stdout.read(10_000)
-            stop(run)
-            assert run.wait() == -cause, run.returncode
-        assert not os.path.exists("state.csv")
-
-
-def check_parts(rows, cuts):
-    header, *readings = rows
-    with open("capture.bin", "rb") as capture:
-        for start, end in zip(cuts, cuts[1:]):
-            part = capture.read(end.offset - start.offset)
-            result = subprocess.run(command_with_state("-"), input=part, capture_output=True)
-            expect_lines(result.stdout.decode(), [header] + readings[start.row_count:end.row_count])
-            expect_state(end.last_accepted)
-
-            silent = [
-                f"probe {probe}: silent: nothing accepted since {stamp(last.seconds)}"
-                for probe, last in sorted(start.last_accepted.items())
-                if end.last_accepted[probe] is last
-            ]
-            notices = result.stderr.decode().splitlines()
-            assert [line for line in notices if "silent" in line] == silent
-            seen["silent"] += len(silent)
-
-    assert seen["silent"] >= 10
-
-
-def check_one_probe_at_a_time(rows, notices):
-    """Each run takes one probe's readings, and leaves them all for the daily run."""
-    header, *readings = rows
-    for probe in [STEADY[1], JUMPY[-1]]:
-        own = [row for row in readings if row.split(",")[1] == str(probe)]
-        command = command_with_state("capture.bin") + ["--probe", str(probe)]
-        result = subprocess.run(command, capture_output=True, text=True)
-        expect_lines(result.stdout, [header] + own)
-        assert own and result.returncode == 1
-
-        packets = notices[-1].split("; ")[0]
-        uncalibrated = sum(",uncalibrated," in row for row in own)
-        summary = f"{packets}; {len(own):,} readings, {uncalibrated:,} uncalibrated"
-        expect_lines(result.stderr, ["no state file yet", *notices[:-1], summary])
-        assert not os.path.exists("state.csv")
-
-
-def main():
-    table = write_table()
-    with open("capture.bin", "wb") as capture:
-        rows, notices, cuts = write_capture(capture, table)
-
-    # A change to the simulation mustn't quietly lose a kind of case.
+def check_every_case_comes_up(table, judged):
+    """A change to the simulation mustn't quietly lose a kind of case."""
+    seen = collections.Counter(case for each in judged for case in cases_of(table, each))
     for case in [
         "first", "fresh", "restart", "old boot", "repeat", "straggler", "ambiguous", "rollover",
         "half the range -1", "half the range +0", "half the range +1", "clock set back",
@@ -288,24 +283,101 @@ def main():
     ]:
         assert seen[case] >= 10, f"the season has only {seen[case]} of: {case}"
 
+
+# Checks of the program. Each has a state file of its own, so they can run in any order.
+
+def command(capture, *options):
+    return [os.environ["PROGRAM"], capture, "-c", "table.csv", *options]
+
+
+def run(capture, *options, input=None):
+    return subprocess.run(command(capture, *options), input=input, capture_output=True)
+
+
+def expect_lines(output, lines):
+    for actual, expected in zip(output.decode().splitlines(), lines, strict=True):
+        assert actual == expected, f"expected {expected}, but got {actual}"
+
+
+def expect_report(result, report, first_notices=()):
+    expect_lines(result.stdout, [HEADER, *report.rows])
+    expect_lines(result.stderr, [*first_notices, *report.notices, summary(report)])
+    assert result.returncode == report.exit_code, result.returncode
+
+
+def expect_state(path, state):
+    lines = [
+        f"{probe},{last.boot},{last.number % RANGE},{stamp(last.seconds)}"
+        for probe, last in sorted(state.items())
+    ]
+    with open(path, "rb") as file:
+        expect_lines(file.read(), ["probe,boot,sequence,time"] + lines)
+
+
+def check_whole_season(whole):
     started = time.monotonic()
-    command = [os.environ["PROGRAM"], "capture.bin", "-c", "table.csv"]
-    result = subprocess.run(command, capture_output=True, text=True)
-    print(f"{time.monotonic() - started:.1f} s: {result.stderr.splitlines()[-1]}")
+    result = run("capture.bin")
+    print(f"{time.monotonic() - started:.1f} s: {summary(whole)}")
+    expect_report(result, whole)
 
-    expect_lines(result.stdout, rows)
-    expect_lines(result.stderr, notices)
-    assert result.returncode == 1
 
+def check_stopped_runs():
+    """The readings don't fit in a pipe, so each run is stopped while it's still writing."""
+    streams = {"stdout": subprocess.PIPE, "stderr": subprocess.DEVNULL}
+    for stop, cause in [
+        (lambda child: child.stdout.close(), signal.SIGPIPE),
+        (lambda child: child.kill(), signal.SIGKILL),
+    ]:
+        with subprocess.Popen(command("capture.bin", "--state", "stopped.csv"), **streams) as child:
+            child.stdout.read(10_000)
+            stop(child)
+            assert child.wait() == -cause, child.returncode
+        assert not os.path.exists("stopped.csv")
+
+
+def check_parts(table, parts, whole):
+    """Running the parts in turn gives the readings and the final state of the whole season."""
+    rows, state, silences = [], {}, 0
+    for index, part in enumerate(parts):
+        report = expected_report(table, part, state)
+        result = run("-", "--state", "parts.csv", input=bytes_of(part))
+        expect_report(result, report, ["starting a new state file"] if index == 0 else [])
+        expect_state("parts.csv", report.state)
+        rows += report.rows
+        state = report.state
+        silences += sum("silent" in notice for notice in report.notices)
+
+    assert rows == whole.rows and state == whole.state
+    assert silences >= 10
+
+
+def check_one_probe_at_a_time(whole):
+    """Each run takes one probe's readings, and leaves them all for the daily run."""
+    for probe in [STEADY[1], JUMPY[-1]]:
+        own = [row for row in whole.rows if row.split(",")[1] == str(probe)]
+        result = run("capture.bin", "--state", "daily.csv", "--probe", str(probe))
+        expect_report(result, whole._replace(rows=own), ["no state file yet"])
+        assert own and not os.path.exists("daily.csv")
+
+    expect_report(run("capture.bin", "--state", "daily.csv"), whole, ["starting a new state file"])
+    expect_state("daily.csv", whole.state)
+
+
+def main():
+    table = write_table()
+    pieces = list(received_pieces())
+    with open("capture.bin", "wb") as capture:
+        capture.write(bytes_of(pieces))
+
+    judged, _ = judge(pieces, known={})
+    check_verdicts_follow_sending_order(judged)
+    check_every_case_comes_up(table, judged)
+
+    whole = expected_report(table, pieces, known={})
+    check_whole_season(whole)
     check_stopped_runs()
-    check_parts(rows, cuts)
-
-    os.remove("state.csv")
-    check_one_probe_at_a_time(rows, notices)
-    result = subprocess.run(command_with_state("capture.bin"), capture_output=True, text=True)
-    expect_lines(result.stdout, rows)
-    expect_lines(result.stderr, ["starting a new state file"] + notices)
-    expect_state(cuts[-1].last_accepted)
+    check_parts(table, cut_into_parts(pieces), whole)
+    check_one_probe_at_a_time(whole)
 
 
 main()
