@@ -1,5 +1,6 @@
 #!/bin/sh
 # Tests the output and exit codes of the built program, $PROGRAM. It runs in an empty folder.
+# The runs that give one file two jobs are in same_file.py.
 set -eu
 
 # Runs a command, saves what it prints in the files out and err, and checks its exit code.
@@ -40,11 +41,6 @@ diff expected out
 cat calibration.csv | expect_exit 1 "$PROGRAM" capture.bin -c /dev/stdin
 diff expected out
 
-# The table would use up the pipe, and leave an empty capture.
-cat calibration.csv | expect_exit 2 "$PROGRAM" - -c /dev/stdin
-expect_text err 'the capture and the table are the same file or stream'
-test ! -s out
-
 if [ -w /dev/full ]; then
   expect_exit 3 sh -c '"$PROGRAM" capture.bin -c calibration.csv > /dev/full'
   expect_text err 'the output is incomplete'
@@ -81,12 +77,6 @@ probe,boot,sequence,time
 101,5,0,2026-03-02T00:20:00Z
 102,1,77,2026-03-02T00:10:30Z
 END
-
-# Saving would replace the readings, if they were sent to the state file.
-echo probe,boot,sequence,time > s.csv
-expect_exit 2 sh -c '"$PROGRAM" capture.bin -c calibration.csv --state s.csv >> s.csv'
-expect_text err 's.csv: standard output goes to the state file'
-echo probe,boot,sequence,time | diff - s.csv
 
 expect_exit 2 "$PROGRAM" missing -c calibration.csv
 expect_text err 'no such file or folder'

@@ -12,7 +12,7 @@ EXAMPLES = Path(__file__).resolve().parent.parent / "examples"
 STATE = b"probe,boot,sequence,time\n101,3,0,2026-02-01T00:00:00Z\n"
 INPUTS = ["capture.bin", "-c", "calibration.csv"]
 FILES = {"capture": "capture.bin", "table": "calibration.csv", "state file": "state.csv"}
-LOOKS = [[], ["--probe", "101"]]
+WITH_AND_WITHOUT_PROBE = [["--probe", "101"], []]
 
 
 def run(arguments, **streams):
@@ -37,30 +37,31 @@ def make_files():
 
 def check_output_to_the_state():
     """Whether the shell appends with >> or empties the file with >, the run is refused."""
-    for streams, mode, look in itertools.product(
-        [["stdout"], ["stderr"], ["stdout", "stderr"]], ["ab", "wb"], LOOKS
+    for streams, mode, probe_option in itertools.product(
+        [["stdout"], ["stderr"], ["stdout", "stderr"]], ["ab", "wb"], WITH_AND_WITHOUT_PROBE
     ):
         for name in names_of("state.csv") + [f"/dev/{stream}" for stream in streams]:
             Path("state.csv").write_bytes(STATE)
             with open("state.csv", mode) as file:
                 before = Path("state.csv").read_bytes()
-                result = run([*INPUTS, "--state", name, *look], **dict.fromkeys(streams, file))
+                arguments = [*INPUTS, "--state", name, *probe_option]
+                result = run(arguments, **dict.fromkeys(streams, file))
 
-            case = f"{streams} to {name}, {mode}, {look}: exit code {result.returncode}"
+            case = f"{streams} to {name}, {mode}, {probe_option}: exit code {result.returncode}"
             assert result.returncode == 2 and not result.stdout, case
             if "stderr" not in streams:
                 message = f"gasprobe: {name}: standard output goes to the state file\n"
                 assert result.stderr.decode() == message, case
                 added = ""
-            elif look:
+            elif probe_option:
                 added = ""
             else:
                 added = f"gasprobe: {name}: standard error goes to the state file: delete this line\n"
             assert Path("state.csv").read_bytes() == before + added.encode(), case
 
 
-def check_look_with_another_fault():
-    """No other refusal gets into the state file first."""
+def check_probe_with_another_fault():
+    """With --probe, no other refusal gets into the state file first."""
     Path("state.csv").write_bytes(STATE)
     for inputs in [["x", "-c", "calibration.csv"], ["capture.bin", "-c", "capture.bin"]]:
         with open("state.csv", "ab") as file:
@@ -84,9 +85,9 @@ def arguments_for(names):
 
 
 def expect_same(names, **streams):
-    for look in LOOKS:
-        result = run(arguments_for(names) + look, **streams)
-        case = f"{names}, {look}: exit code {result.returncode}, {result.stderr}"
+    for probe_option in WITH_AND_WITHOUT_PROBE:
+        result = run(arguments_for(names) + probe_option, **streams)
+        case = f"{names}, {probe_option}: exit code {result.returncode}, {result.stderr}"
         assert result.returncode == 2 and result.stdout == b"", case
         first, second = names
         message = f"gasprobe: the {first} and the {second} are the same file or stream\n"
@@ -111,8 +112,16 @@ def check_inputs_from_one_source():
                     expect_same({first: one, second: other}, stdin=source)
 
 
+def check_one_pipe_without_a_state_file():
+    """The table would use up the pipe, and leave an empty capture."""
+    result = run(["-", "-c", "/dev/stdin"], input=Path("calibration.csv").read_bytes())
+    assert result.returncode == 2 and result.stdout == b""
+    assert result.stderr == b"gasprobe: the capture and the table are the same file or stream\n"
+
+
 def check_inputs_from_their_own_sources():
     """Standard input may be any input's file if it isn't read twice, and two pipes aren't one."""
+    Path("state.csv").write_bytes(STATE)
     for file in FILES.values():
         with open(file, "rb") as source:
             result = run(arguments_for({}) + ["--probe", "101"], stdin=source)
@@ -127,7 +136,8 @@ def check_inputs_from_their_own_sources():
 
 make_files()
 check_output_to_the_state()
-check_look_with_another_fault()
+check_probe_with_another_fault()
 check_output_to_a_copy()
 check_inputs_from_one_source()
+check_one_pipe_without_a_state_file()
 check_inputs_from_their_own_sources()
