@@ -6,9 +6,10 @@ import time
 import ./amount { Amount }
 import ./calibration { Calibration, Scale, Sensor, Table }
 import ./packet { Channel }
+import ./whole_number
 
 pub table Column | expected: LogLine {
-  probe          | "a whole number from 0 to 4294967295"
+  probe          | whole_number.description
   channel        | "a whole number from 0 to 7"
   effective      | "a date such as 2026-03-01, or a time with a zone such as 2026-03-01T14:30:00+01:00"
   offset         | "a number such as -0.25"
@@ -170,9 +171,10 @@ fn Layout.entry(self, row: Row) -> Entry {
     fail csv.ParseError { line: row.line, kind: :wrong_cell_count }
   }
 
+  // These two may have a sign, as in +101 or -0, so whole_number.parse_digits wouldn't do.
   sensor = Sensor {
-    probe: row.cell(@probe, :probe, digits => u32.of(try digits.to_int())),
-    channel: row.cell(@channel, :channel, digits => Channel.of(try digits.to_int())),
+    probe: row.cell(@probe, :probe, signed => u32.of(try signed.to_int())),
+    channel: row.cell(@channel, :channel, signed => Channel.of(try signed.to_int())),
   }
 
   calibration = Calibration {

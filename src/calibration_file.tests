@@ -29,6 +29,11 @@ test "a table from a spreadsheet" {
   expect concentration_at(text, "2026-03-02T00:00:00Z") == "53"
 }
 
+test "a probe or a channel may have a sign" {
+  expect concentration_at("{header}+7,+2,2026-03-01,0,1\n", "2026-03-02T00:00:00Z") == "100"
+  expect parse("{header}0,0,2026-03-01,0,1\n-0,-0,2026-03-01,0,2\n") fails Problem.duplicate(3)
+}
+
 test "an empty row is ignored wherever it is, however many cells it has" {
   empty = each("   ", "\t", ",,", ",,,,", " , ,,,,,,")
   text = "{empty}\n{header}{empty}\n7,2,2026-03-01,0,1\n{empty}"

@@ -12,6 +12,7 @@ import ./freshness { State }
 import ./notice { Notice }
 import ./report { Outcome }
 import ./state_file
+import ./whole_number
 
 // Decodes a capture of gas probe packets (- for standard input) into calibrated readings, as CSV.
 // Exits with 1 if it skipped damage or rejected a packet, and with 2 if it couldn't use its input.
@@ -37,12 +38,12 @@ ProbeId is Shown {
 }
 
 ProbeId is FromText {
-  misfit = "must be a whole number from 0 to 4294967295"
+  misfit = "must be {whole_number.description}"
 
   fn read(text: Str) -> ProbeId? {
     claim if result is some(id) { id.number == value_of_digits(text, 10) }
 
-    ProbeId { number: try u32.of(try text.parse_digits(10)) }
+    ProbeId { number: try whole_number.parse_digits(text) }
   }
 }
 

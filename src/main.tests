@@ -7,6 +7,7 @@ import ./fake_probe { Sample, capture_of }
 const columns = "probe,channel,effective,offset,scale"
 const header = "time,probe,channel,concentration,status,counts,calibration,boot,sequence\n"
 const state_header = "probe,boot,sequence,time\n"
+const u32_range = "a whole number from 0 to 4294967295"
 
 const with_table = "capture -c table.csv"
 const with_state = "{with_table} --state state.csv"
@@ -146,10 +147,13 @@ test "a packet with no channels counts, and a reading may be negative or of no c
 test "input that can't be used exits with 2, and prints no readings" with scenarios {
   with_capture(fifth.bytes(), () => {
     write_file("bad.csv", "{columns}\n101,0,2026-01-15,0,x\n")
+    write_file("named.csv", "{columns}\nnorth,0,2026-01-15,0,1\n")
     for (arguments, message) in [
       ("x -c table.csv", `"x": no such file or folder`),
       ("capture -c x", `"x": no such file or folder`),
       ("capture -c bad.csv", "bad.csv: line 2: scale must be a number such as 0.0015 or 1.5e-3"),
+      ("capture -c named.csv", "named.csv: line 2: probe must be {u32_range}"),
+      ("{with_table} --probe north", "--probe must be {u32_range} (see --help)"),
     ] {
       expect run_command(arguments)
         == CommandResult { exit_code: 2, stderr: "gasprobe: {message}\n" }
@@ -432,7 +436,7 @@ test "a state file that can't be used exits with 2, and prints no readings" with
     for (path, message) in [
       ("empty.csv", "empty.csv: the file is empty"),
       ("bad.csv", "bad.csv: line 3: a row must have 4 cells"),
-      ("signed.csv", "signed.csv: line 2: probe must be a whole number from 0 to 4294967295"),
+      ("signed.csv", "signed.csv: line 2: probe must be {u32_range}"),
       ("copy", "copy: line 1: the header must be probe,boot,sequence,time"),
       ("capture", "the capture and the state file are the same file or stream"),
       ("folder", `"folder": it's a folder`),

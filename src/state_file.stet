@@ -3,13 +3,14 @@
 
 import time
 import ./freshness { LastPacket, Position, State }
+import ./whole_number
 
 const header = "probe,boot,sequence,time"
 
 pub table Column | expected: LogLine {
-  probe          | "a whole number from 0 to 4294967295"
-  boot           | "a whole number from 0 to 4294967295"
-  sequence       | "a whole number from 0 to 4294967295"
+  probe          | whole_number.description
+  boot           | whole_number.description
+  sequence       | whole_number.description
   time           | "written like 2026-03-01T23:50:00Z, from 1970 to 2106-02-07T06:28:15Z"
 }
 
@@ -93,14 +94,12 @@ fn parse_row(text: Str, line: Size) -> (u32, LastPacket) {
   cells = text.split(',').list()
   if cells.size != 4 { fail Problem.wrong_cell_count(line) }
 
-  probe = parse_number(cells[0]) else fail Problem.bad_cell(line, :probe)
-  boot = parse_number(cells[1]) else fail Problem.bad_cell(line, :boot)
-  sequence = parse_number(cells[2]) else fail Problem.bad_cell(line, :sequence)
+  probe = whole_number.parse_digits(cells[0]) else fail Problem.bad_cell(line, :probe)
+  boot = whole_number.parse_digits(cells[1]) else fail Problem.bad_cell(line, :boot)
+  sequence = whole_number.parse_digits(cells[2]) else fail Problem.bad_cell(line, :sequence)
   measured_at = parse_time(cells[3]) else fail Problem.bad_cell(line, :time)
   (probe, LastPacket { position: Position { boot, sequence }, measured_at })
 }
-
-fn parse_number(cell: Str) -> u32? { u32.of(try cell.parse_digits(10)) }
 
 // Takes only a time that a packet could hold, written just as `row` would write it.
 fn parse_time(cell: Str) -> Moment? {
