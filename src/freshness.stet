@@ -37,13 +37,8 @@ spec fn steps(from: Int, to: Int) -> Int {
   if to >= from { to - from } else { to + (1 << 32) - from }
 }
 
-// The rule for accepting a packet. Boot counts don't roll over.
-spec fn follows(last: Position, next: Position) -> Bool {
-  next.boot > last.boot
-    or (next.boot == last.boot and 0 < steps(last.sequence, next.sequence) < (1 << 32) / 2)
-}
-
-// The table in README.md, given the last packet that was accepted from the same probe.
+// The table in README.md, given the last packet that was accepted from the same probe. This is the
+// rule that the code is proved to follow.
 pub spec fn verdict_for(last_accepted: Position?, next: Position) -> Verdict {
   last = last_accepted else return :first
   if next.boot > last.boot { return :restarted }
@@ -54,11 +49,23 @@ pub spec fn verdict_for(last_accepted: Position?, next: Position) -> Verdict {
   if next.sequence == last.sequence { :stale(:repeat, last) } else { :stale(:ambiguous, last) }
 }
 
+// Whether to accept a packet, as in rules 3 and 4 of NOTES.md. It's stated apart from verdict_for
+// on purpose, so that a slip in that table can't go unnoticed.
+spec fn follows(last: Position, next: Position) -> Bool {
+  next.boot > last.boot  // Boot counts don't roll over.
+    or (next.boot == last.boot and 0 < steps(last.sequence, next.sequence) < (1 << 32) / 2)
+}
+
+// This second check holds for judge and Tracker.admit too, since they give the table's verdicts.
+pub proof fn table_accepts_just_what_follows(last: Position, next: Position) {
+  claim verdict_for(none, next) is :first
+  claim (verdict_for(last, next) is not :stale(_, _)) == follows(last, next)
+  claim (verdict_for(last, next) is :restarted) == (next.boot > last.boot)
+  claim (verdict_for(last, next) is :stale(:repeat, _)) == (next == last)
+}
+
 fn judge(last: Position, next: Position) -> Verdict {
   claim result == verdict_for(last, next)
-  claim (result is not :stale(_, _)) == follows(last, next)
-  claim (result is :restarted) == (next.boot > last.boot)
-  claim (result is :stale(:repeat, _)) == (next == last)
 
   if next.boot > last.boot { return :restarted }
   if next.boot < last.boot { return :stale(:before_restart, last) }
@@ -110,8 +117,6 @@ pub fn Tracker.new(take known: State) -> Tracker {
 pub fn Tracker.admit(edit self, probe: u32, position: Position, measured_at: Moment) -> Verdict {
   spec before = (old @last_accepted).get(probe)
   claim result == verdict_for(before?.position, position)
-  claim (result is not :stale(_, _))
-    == (before is not some(last) or follows(last.position, position))
   claim @last_accepted.get(probe)
     == if result is :stale(_, _) { before } else { some(LastPacket { position, measured_at }) }
   claim every other: u32 {
