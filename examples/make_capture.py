@@ -1,6 +1,7 @@
-"""Writes the example capture, and shows how to make a packet.
+"""Writes the example captures, and shows how to make a packet.
 
 python3 examples/make_capture.py > examples/capture.bin
+python3 examples/make_capture.py next > examples/next_capture.bin
 """
 import struct
 import sys
@@ -22,7 +23,11 @@ if __name__ == "__main__":
     cut_short = packet(101, 4, 1, midnight + 600, {0: 2810, 1: 1530})[:17]
     uncalibrated = packet(102, 1, 77, midnight + 630, {0: 310})
     restarted = packet(101, 5, 0, midnight + 1200, {0: 2900})
-    sys.stdout.buffer.write(
-        before_rollover + after_rollover + after_rollover + cut_short + uncalibrated
-        + before_rollover + restarted
-    )
+    after_gap = packet(101, 5, 3, midnight + 3000, {0: 2950})
+    if sys.argv[1:] == ["next"]:
+        sys.stdout.buffer.write(restarted + after_gap)
+    else:
+        sys.stdout.buffer.write(
+            before_rollover + after_rollover + after_rollover + cut_short + uncalibrated
+            + before_rollover + restarted
+        )
