@@ -267,6 +267,7 @@ test "a decimal comma that makes a scale zero refuses the table" with scenarios 
 const cut_notice = "the table's last line has no line ending: it may be cut short\n"
 
 test "a table that's cut inside its last number is used, with a notice" with scenarios {
+  // The damaged byte shows that the table's notice comes before the capture's.
   with_capture(concat(["x", fifth.bytes()]), () => {
     write_file("table.csv", "{columns}\n101,0,2026-01-01,0,1.02")
     expect run_command(with_table) == CommandResult {
